@@ -1,0 +1,47 @@
+// The sizes of a stream's slices, and the arithmetic that follows from them.
+
+// A link is a 32-bit offset, so that's how much memory a pool can reach.
+pub const link_size = 4
+pub const max_capacity = 1 << 32
+
+// A marker is one byte that isn't zero, and it has to tell the levels apart.
+pub const max_levels = 255
+
+// A full slice holds its link and at least one byte of the stream.
+pub type SliceSize = Int where link_size < it <= max_capacity
+
+// A slice's position in the schedule.
+pub type Level = Int where 0 <= it < max_levels
+
+pub type Schedule { pub readonly sizes: List<SliceSize> } where 1 <= sizes.size <= max_levels
+  claim every size in @sizes { size <= @sizes[@sizes.size - 1] }
+
+pub type BadSchedule = empty | too_many_levels | bad_size(Int) | shrinks_to(Int)
+
+BadSchedule is Shown {
+  fn text(self) -> Text {
+    match self {
+      :empty => "the schedule has no sizes"
+      :too_many_levels => "the schedule has more than {max_levels} sizes"
+      :bad_size(size) => "a slice has from {link_size + 1} to {max_capacity} bytes, and not {size}"
+      :shrinks_to(size) => "the schedule shrinks to {size} bytes"
+    }
+  }
+}
+
+pub fn Schedule.new(sizes: [Int]) -> Schedule fails BadSchedule {
+  if sizes.is_empty() { fail :empty }
+  if sizes.size > max_levels { fail :too_many_levels }
+
+  var checked = List<SliceSize>()
+  for size in sizes {
+    slice_size = SliceSize.of(size) else fail :bad_size(size)
+    if checked.last() is some(previous) and size < previous { fail :shrinks_to(size) }
+    checked.push(slice_size)
+  }
+
+  Schedule { sizes: checked }
+}
+
+// The last level repeats for as long as a stream grows.
+pub fn Schedule.next(self, level: Level) -> Level { min(level + 1, @sizes.size - 1) }
