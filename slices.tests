@@ -1,0 +1,56 @@
+fn pool_of(capacity: Int, sizes: [Int] = default_schedule) -> Pool { Pool.new(capacity, sizes) }
+
+test "a marker becomes a link when a byte doesn't fit, and no sooner" {
+  var pool = pool_of(24, [6, 9])
+  stream = pool.open()
+  expect pool.memory[18..] == [0, 0, 0, 0, 0, 1]
+
+  for byte in "abcde".bytes { pool.append_byte(stream, byte) }
+  expect pool.memory[18..] == ['a', 'b', 'c', 'd', 'e', 1] and pool.used == 10
+
+  pool.append_byte(stream, 'f')
+  expect pool.memory[18..] == ['a', 'b', 0, 0, 0, 0]
+  expect pool.memory[..9] == ['c', 'd', 'e', 'f', 0, 0, 0, 0, 2] and pool.used == 19
+  expect pool.chunks(stream).map(chunk => chunk.utf8_lossy()) == ["ab", "cdef"]
+}
+
+test "an empty stream has no chunks" {
+  var pool = pool_of(100)
+  stream = pool.open()
+  expect pool.chunks(stream).count() == 0 and pool.read(stream).is_empty()
+}
+
+test "zeros, and bytes that look like markers, read back" {
+  byte: u8 = each(0, 1, 2, 255)
+  var pool = pool_of(10_000, [5, 6, 20])
+  streams = [pool.open(), pool.open()]
+  for _ in 0..300 {
+    for stream in streams { pool.append_byte(stream, byte) }
+  }
+
+  expect streams.all(stream => pool.read(stream) == List.filled(300, byte))
+}
+
+test "a stream can reach the last of 255 levels" {
+  var pool = pool_of(10_000, List.filled(254, 5) + [50])
+  stream = pool.open()
+  bytes = List.filled_by(254 + 46 * 2 + 10, i => u8.wrap(i))
+  for byte in bytes { pool.append_byte(stream, byte) }
+  expect pool.read(stream) == bytes
+  expect pool.chunks(stream).map(chunk => chunk.size) == List.filled(254, 1) + [46, 46, 10]
+}
+
+test "a pool can be filled to its last byte" {
+  var pool = pool_of(4 + 5 + 7, [5, 7])
+  stream = pool.open()
+  for byte in "abcdefg".bytes { pool.append_byte(stream, byte) }
+  expect pool.room() == 0
+  expect pool.append_byte(stream, 'h') fails Full {}
+  expect pool.open() fails Full {}
+  expect pool.read(stream) == "abcdefg".bytes
+}
+
+test "a capacity that links can't cover is refused" {
+  capacity = each(-1, (1 << 32) + 1)
+  expect pool_of(capacity) fails BadCapacity { .. }
+}
