@@ -45,3 +45,16 @@ pub fn Schedule.new(sizes: [Int]) -> Schedule fails BadSchedule {
 
 // The last level repeats for as long as a stream grows.
 pub fn Schedule.next(self, level: Level) -> Level { min(level + 1, @sizes.size - 1) }
+
+// The total size of the new slices, starting with one at `level`, that a stream needs for `count`
+// more bytes. Each makes room for its size less a link.
+pub fn Schedule.chain_size(self, level: Level, count: Size) -> Int {
+  var total = 0, current = level, left = count
+  loop {
+    size = @sizes[current]
+    total += size
+    if left <= size - link_size { return total }
+    left -= size - link_size
+    current = @next(current)
+  }
+}

@@ -17,3 +17,8 @@ test "a slice has to hold a link and a byte, and be within a link's reach" {
 }
 
 test "slices can't shrink" { expect Schedule.new([8, 32, 16]) fails :shrinks_to(16) }
+
+test "a chain is just long enough for its bytes" {
+  schedule = Schedule.new([5, 6, 10])
+  expect [1, 2, 3, 8, 9].map(count => schedule.chain_size(1, count)) == [6, 6, 16, 16, 26]
+}

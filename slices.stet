@@ -23,6 +23,7 @@ pub const default_schedule: [Int; _] = [8, 16, 32, 64, 128, 256, 512, 1024]
 pub const max_capacity = schedule.max_capacity
 
 const cursor_size = 4
+const word_size = 8
 
 // The bytes that a link displaces, besides the marker.
 const moved_size = link_size - 1
@@ -61,7 +62,10 @@ pub unique type Pool {
 pub fn Pool.new(capacity: Int, sizes: [Int] = default_schedule) -> Pool
     fails BadCapacity | BadSchedule {
   if not 0 <= capacity <= max_capacity { fail BadCapacity { capacity } }
-  Pool { schedule: Schedule.new(sizes), capacity, memory: List.filled(capacity, u8(0)) }
+  checked = Schedule.new(sizes)
+
+  // The padding lets a whole word be loaded at any cursor.
+  Pool { schedule: checked, capacity, memory: List.filled(capacity + word_size - 1, u8(0)) }
 }
 
 pub fn Pool.room(self) -> Int { @capacity - @used }
@@ -88,6 +92,58 @@ pub inline fn Pool.append_byte(edit self, stream: Stream, byte: u8) fails Full {
 
   @memory[at] = byte
   @cursors[stream.number] = u32(at + 1)
+}
+
+// Appends all of the bytes, or fails and appends none.
+pub inline fn Pool.append(edit self, stream: Stream, bytes: [u8]) fails Full {
+  if bytes.size <= word_size and @try_word(stream.number, bytes.load_le64_padded(), bytes.size) {
+    return
+  }
+
+  @append_run(stream.number, bytes)
+}
+
+// Appends the low `count` bytes of a word whose other bytes are zero, if they fit in the stream's
+// slice. One load tests them all for the marker, and one store writes them. Bytes beyond them may
+// be another stream's, and are stored back as they were.
+inline fn Pool.try_word(edit self, number: Int, word: u64, count: Int) -> Bool {
+  at = Int(@cursors[number])
+  ahead = @memory.load_le64(at)
+  if ahead.trailing_zeros() < 8 * count { return false }
+
+  @memory.store_le64(at, ahead | word)
+  @cursors[number] = u32(at + count)
+  true
+}
+
+fn Pool.append_run(edit self, number: Int, bytes: [u8]) fails Full {
+  hint.no_inline()
+  var at = Int(@cursors[number])
+  var count = count_zeros(@memory, at, bytes.size)
+  if count < bytes.size {
+    if @schedule.chain_size(@level_after(at + count), bytes.size - count) > @room() { fail Full {} }
+  }
+
+  var rest = bytes
+  while count < rest.size {
+    @memory[at..at + count].copy_from(rest[..count])
+    rest = rest[count..]
+    at = @link_new_slice(at + count)
+    count = @next_slice - 1 - at
+  }
+
+  @memory[at..at + rest.size].copy_from(rest)
+  @cursors[number] = u32(at + rest.size)
+}
+
+// Counts the zeros from `start` on, but no more than `limit`.
+fn count_zeros(memory: [u8], start: Int, limit: Int) -> Int {
+  for offset in 0..limit by word_size {
+    word = memory.load_le64(start + offset)
+    if word != 0 { return min(offset + word.trailing_zeros() / 8, limit) }
+  }
+
+  limit
 }
 
 // Turns a full slice's marker into a link, and returns where the stream's next byte goes. The

@@ -3,13 +3,13 @@ fn pool_of(capacity: Int, sizes: [Int] = default_schedule) -> Pool { Pool.new(ca
 test "a marker becomes a link when a byte doesn't fit, and no sooner" {
   var pool = pool_of(24, [6, 9])
   stream = pool.open()
-  expect pool.memory[18..] == [0, 0, 0, 0, 0, 1]
+  expect pool.memory[18..24] == [0, 0, 0, 0, 0, 1]
 
   for byte in "abcde".bytes { pool.append_byte(stream, byte) }
-  expect pool.memory[18..] == ['a', 'b', 'c', 'd', 'e', 1] and pool.used == 10
+  expect pool.memory[18..24] == ['a', 'b', 'c', 'd', 'e', 1] and pool.used == 10
 
   pool.append_byte(stream, 'f')
-  expect pool.memory[18..] == ['a', 'b', 0, 0, 0, 0]
+  expect pool.memory[18..24] == ['a', 'b', 0, 0, 0, 0]
   expect pool.memory[..9] == ['c', 'd', 'e', 'f', 0, 0, 0, 0, 2] and pool.used == 19
   expect pool.chunks(stream).map(chunk => chunk.utf8_lossy()) == ["ab", "cdef"]
 }
@@ -53,4 +53,31 @@ test "a pool can be filled to its last byte" {
 test "a capacity that links can't cover is refused" {
   capacity = each(-1, (1 << 32) + 1)
   expect pool_of(capacity) fails BadCapacity { .. }
+}
+
+test "a run of any length can be appended at any place in a slice" {
+  bytes = List.filled_by(90, i => u8(i % 3))
+  before = each(0..45)
+  for count in 0..45 {
+    var pool = pool_of(1000, [5, 12, 30])
+    streams = [pool.open(), pool.open()]
+    for part in [bytes[..before], bytes[before..before + count]] {
+      for stream in streams { pool.append(stream, part) }
+    }
+
+    expect streams.all(stream => pool.read(stream) == bytes[..before + count])
+  }
+}
+
+test "a run that only partly fits leaves no trace" {
+  var pool = pool_of(4 + 5 + 7 + 7, [5, 7])
+  stream = pool.open()
+  pool.append(stream, "ab")
+  before = copy pool.memory
+  expect pool.append(stream, "cdefghijk") fails Full {}
+  expect pool.memory == before and pool.used == 9
+
+  pool.append(stream, "cdefghij")
+  pool.append(stream, "")
+  expect pool.read(stream) == "abcdefghij".bytes and pool.room() == 0
 }

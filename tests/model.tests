@@ -42,7 +42,7 @@ fn Model.append(edit self, number: Int, bytes: [u8]) -> Bool {
 }
 
 // A step's first number picks one of the streams that are open.
-type Step = open | byte(u8, u8)
+type Step = open | byte(u8, u8) | bytes(u8, List<u8>) | zeros(u8, u8)
 
 // Slices are small, so that most steps are near the end of one.
 type Growth = u8 where it <= 12
@@ -68,6 +68,15 @@ fn compare(capacity: Int, sizes: [Int], steps: [Step]) {
         number = Int(pick) % streams.size
         expect succeeded(() => pool.append_byte(streams[number], byte))
           == model.append(number, [byte])
+      }
+      :bytes(pick, bytes) => {
+        number = Int(pick) % streams.size
+        expect succeeded(() => pool.append(streams[number], bytes)) == model.append(number, bytes)
+      }
+      :zeros(pick, count) => {
+        number = Int(pick) % streams.size
+        zeros = List.filled(count, u8(0))
+        expect succeeded(() => pool.append(streams[number], zeros)) == model.append(number, zeros)
       }
     }
 
