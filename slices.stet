@@ -18,6 +18,7 @@ pub module
 
 import hint
 import ./schedule { Level, Schedule, link_size }
+import ./varint
 
 pub const default_schedule: [Int; _] = [8, 16, 32, 64, 128, 256, 512, 1024]
 pub const max_capacity = schedule.max_capacity
@@ -101,6 +102,19 @@ pub inline fn Pool.append(edit self, stream: Stream, bytes: [u8]) fails Full {
   }
 
   @append_run(stream.number, bytes)
+}
+
+// Appends a number as a LEB128 varint of 1 to 10 bytes, which std's `leb128.read` decodes.
+pub inline fn Pool.append_varint(edit self, stream: Stream, n: u64) fails Full {
+  if n >= varint.word_limit {
+    (bytes, size) = varint.to_long(n)
+    return @append_run(stream.number, bytes[..size])
+  }
+
+  (word, size) = varint.to_word(n)
+  if not @try_word(stream.number, word, size) {
+    @append_run(stream.number, word.le_bytes()[..size])
+  }
 }
 
 // Appends the low `count` bytes of a word whose other bytes are zero, if they fit in the stream's

@@ -1,3 +1,5 @@
+import leb128
+
 fn pool_of(capacity: Int, sizes: [Int] = default_schedule) -> Pool { Pool.new(capacity, sizes) }
 
 test "a marker becomes a link when a byte doesn't fit, and no sooner" {
@@ -80,4 +82,19 @@ test "a run that only partly fits leaves no trace" {
   pool.append(stream, "cdefghij")
   pool.append(stream, "")
   expect pool.read(stream) == "abcdefghij".bytes and pool.room() == 0
+}
+
+test "a varint of any length can be appended at any place in a slice" {
+  n = u64(1) << (7 * each(0..10))
+  var pool = pool_of(10_000, [5, 13]), expected = List<u8>()
+  stream = pool.open()
+  for padding in 0..18 {
+    zeros = List.filled(padding, u8(0))
+    pool.append(stream, zeros)
+    pool.append_varint(stream, n)
+    expected.extend(zeros)
+    leb128.put(edit expected, n)
+  }
+
+  expect pool.read(stream) == expected
 }

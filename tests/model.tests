@@ -1,5 +1,6 @@
 // Compares the pool with a plain version, which keeps a list for each stream. It uses only what the
 // package's users can.
+import leb128
 import slices { Pool, Stream }
 
 type Model { capacity: Int, sizes: List<Int>, streams: List<List<u8>> = [] }
@@ -42,7 +43,7 @@ fn Model.append(edit self, number: Int, bytes: [u8]) -> Bool {
 }
 
 // A step's first number picks one of the streams that are open.
-type Step = open | byte(u8, u8) | bytes(u8, List<u8>) | zeros(u8, u8)
+type Step = open | byte(u8, u8) | bytes(u8, List<u8>) | zeros(u8, u8) | varint(u8, u64)
 
 // Slices are small, so that most steps are near the end of one.
 type Growth = u8 where it <= 12
@@ -77,6 +78,13 @@ fn compare(capacity: Int, sizes: [Int], steps: [Step]) {
         number = Int(pick) % streams.size
         zeros = List.filled(count, u8(0))
         expect succeeded(() => pool.append(streams[number], zeros)) == model.append(number, zeros)
+      }
+      :varint(pick, n) => {
+        number = Int(pick) % streams.size
+        var bytes = List<u8>()
+        leb128.put(edit bytes, n)
+        expect succeeded(() => pool.append_varint(streams[number], n))
+          == model.append(number, bytes)
       }
     }
 
