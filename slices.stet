@@ -43,8 +43,9 @@ Full is Shown {
   fn text(self) -> Text { "the pool is full" }
 }
 
-// Names a stream in the pool that opened it.
-pub type Stream { number: Size }
+// Names a stream in the pool that opened it, until that pool is released. Serials go on counting
+// from one batch to the next, so a released stream is never taken for a new one.
+pub type Stream { serial: Size }
 
 Stream is Equal
 
@@ -54,6 +55,7 @@ pub unique type Pool {
   pub readonly capacity: Size,
   memory: List<u8>,
   cursors: List<u32> = [],  // Where each stream's next byte goes.
+  first_serial: Size = 0,
   next_slice: Size = 0,
   pub readonly used: Size = 0,  // The bytes in all the slices and cursors.
 }
@@ -81,40 +83,67 @@ pub fn Pool.open(edit self) -> Stream fails Full {
   @memory[start + size - 1] = marker_for(0)
   @cursors.push(u32(start))
   @used += size + cursor_size
-  Stream { number }
+  Stream { serial: @first_serial + number }
+}
+
+pub fn Pool.stream_count(self) -> Size { @cursors.size }
+
+// Returns a stream by its number. Each batch's streams are numbered from 0, as they're opened.
+pub fn Pool.stream(self, number: Int) -> Stream {
+  require 0 <= number < @stream_count()
+
+  Stream { serial: @first_serial + number }
+}
+
+// Whether a stream is in the current batch. Using one that isn't is a bug, and panics.
+pub fn Pool.has(self, stream: Stream) -> Bool { 0 <= stream.serial - @first_serial < @cursors.size }
+
+inline fn Pool.number_of(self, stream: Stream) -> Int {
+  require @has(stream), "the stream has been released, or is another pool's"
+
+  stream.serial - @first_serial
+}
+
+// Ends all the streams at once, and keeps their memory for the next batch. It takes time in
+// proportion to `used`.
+pub fn Pool.release(edit self) {
+  @memory[..@next_slice].fill(0)
+  @memory[@capacity - @cursors.size * @schedule.sizes[0]..].fill(0)
+  @first_serial += @cursors.size
+  @cursors.clear()
+  @next_slice = 0
+  @used = 0
 }
 
 pub inline fn Pool.append_byte(edit self, stream: Stream, byte: u8) fails Full {
-  var at = Int(@cursors[stream.number])
+  number = @number_of(stream)
+  var at = Int(@cursors[number])
   if @memory[at] != 0 {
     if @schedule.sizes[@level_after(at)] > @room() { fail Full {} }
     at = @link_new_slice(at)
   }
 
   @memory[at] = byte
-  @cursors[stream.number] = u32(at + 1)
+  @cursors[number] = u32(at + 1)
 }
 
 // Appends all of the bytes, or fails and appends none.
 pub inline fn Pool.append(edit self, stream: Stream, bytes: [u8]) fails Full {
-  if bytes.size <= word_size and @try_word(stream.number, bytes.load_le64_padded(), bytes.size) {
-    return
-  }
-
-  @append_run(stream.number, bytes)
+  number = @number_of(stream)
+  if bytes.size <= word_size and @try_word(number, bytes.load_le64_padded(), bytes.size) { return }
+  @append_run(number, bytes)
 }
 
 // Appends a number as a LEB128 varint of 1 to 10 bytes, which std's `leb128.read` decodes.
 pub inline fn Pool.append_varint(edit self, stream: Stream, n: u64) fails Full {
+  number = @number_of(stream)
   if n >= varint.word_limit {
     (bytes, size) = varint.to_long(n)
-    return @append_run(stream.number, bytes[..size])
+    return @append_run(number, bytes[..size])
   }
 
   (word, size) = varint.to_word(n)
-  if not @try_word(stream.number, word, size) {
-    @append_run(stream.number, word.le_bytes()[..size])
-  }
+  if not @try_word(number, word, size) { @append_run(number, word.le_bytes()[..size]) }
 }
 
 // Appends the low `count` bytes of a word whose other bytes are zero, if they fit in the stream's
@@ -185,12 +214,8 @@ fn Pool.first_slice(self, number: Int) -> Int { @capacity - (number + 1) * @sche
 
 // Yields a stream's bytes in order, a slice at a time, without copying them. No chunk is empty.
 pub fn Pool.chunks(self, stream: Stream) -> Chunks {
-  Chunks {
-    pool: self,
-    start: @first_slice(stream.number),
-    level: 0,
-    cursor: @cursors[stream.number],
-  }
+  number = @number_of(stream)
+  Chunks { pool: self, start: @first_slice(number), level: 0, cursor: @cursors[number] }
 }
 
 // Returns a copy of a stream's bytes.

@@ -1,4 +1,6 @@
 import leb128
+import sim
+import tasks
 
 fn pool_of(capacity: Int, sizes: [Int] = default_schedule) -> Pool { Pool.new(capacity, sizes) }
 
@@ -97,4 +99,36 @@ test "a varint of any length can be appended at any place in a slice" {
   }
 
   expect pool.read(stream) == expected
+}
+
+test "a release leaves the memory as it was when new" {
+  var pool = pool_of(500, [5, 9, 20])
+  for _ in 0..3 {
+    streams = [pool.open(), pool.open(), pool.open()]
+    while pool.room() >= 20 {
+      for stream in streams.first_items(pool.room() / 20) { pool.append_byte(stream, 255) }
+    }
+
+    pool.release()
+    expect pool.room() == 500 and pool.stream_count() == 0 and pool.memory.all(byte => byte == 0)
+  }
+}
+
+type Use = append_byte | append | append_varint | read
+
+test "a released stream can't reach the one that takes its place" {
+  sim.allow_panics(1)
+  use = each(Use.all)
+  expect tasks.isolated(() => {
+    var pool = pool_of(100)
+    released = pool.open()
+    pool.release()
+    _ = pool.open()
+    match use {
+      :append_byte => pool.append_byte(released, 1)
+      :append => pool.append(released, "a")
+      :append_varint => pool.append_varint(released, 1)
+      :read => _ = pool.read(released)
+    }
+  }) fails tasks.StopReport { .. }
 }

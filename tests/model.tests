@@ -43,7 +43,7 @@ fn Model.append(edit self, number: Int, bytes: [u8]) -> Bool {
 }
 
 // A step's first number picks one of the streams that are open.
-type Step = open | byte(u8, u8) | bytes(u8, List<u8>) | zeros(u8, u8) | varint(u8, u64)
+type Step = open | release | byte(u8, u8) | bytes(u8, List<u8>) | zeros(u8, u8) | varint(u8, u64)
 
 // Slices are small, so that most steps are near the end of one.
 type Growth = u8 where it <= 12
@@ -64,7 +64,12 @@ fn compare(capacity: Int, sizes: [Int], steps: [Step]) {
   for step in steps {
     match step {
       :open => expect succeeded(() => streams.push(pool.open())) == model.open()
-      _ if streams.is_empty() => {}
+      :release => {
+        pool.release()
+        expect streams.all(stream => not pool.has(stream))
+        streams = [pool.open()]
+        model.streams = [[]]
+      }
       :byte(pick, byte) => {
         number = Int(pick) % streams.size
         expect succeeded(() => pool.append_byte(streams[number], byte))
@@ -88,8 +93,9 @@ fn compare(capacity: Int, sizes: [Int], steps: [Step]) {
       }
     }
 
-    expect pool.used == model.used()
+    expect pool.used == model.used() and pool.stream_count() == model.streams.size
     for number, bytes in model.streams {
+      expect pool.stream(number) == streams[number]
       expect pool.read(streams[number]) == bytes
       expect pool.chunks(streams[number]).map(chunk => chunk.size)
         == model.spread(bytes.size).filter(count => count > 0)
