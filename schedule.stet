@@ -4,6 +4,9 @@
 pub const link_size = 4
 pub const max_capacity = 1 << 32
 
+// Besides its slices, a stream takes one offset for its cursor.
+pub const cursor_size = 4
+
 // A marker is one byte that isn't zero, and it has to tell the levels apart.
 pub const max_levels = 255
 
@@ -57,4 +60,19 @@ pub fn Schedule.chain_size(self, level: Level, count: Size) -> Int {
     left -= size - link_size
     current = @next(current)
   }
+}
+
+// How many different streams a record opens or appends to, and how many bytes it appends in all.
+pub data RecordSize { streams: Size, bytes: Size }
+
+// Returns enough room for a record, whatever state its streams are in.
+//
+// A stream's newest slice may be of the largest size, and hold just one of the record's bytes. The
+// record fills every other slice that it adds, so those cost only their bytes and their links. A
+// stream has at most one of those at each level but the last, and the bytes limit how many more.
+pub fn Schedule.reserve_for(self, record: RecordSize) -> i128 {
+  last = @sizes.size - 1
+  per_stream = cursor_size + @sizes[last] + link_size * last
+  for_bytes = record.bytes + link_size * (record.bytes / (@sizes[last] - link_size))
+  i128(record.streams) * per_stream + for_bytes
 }

@@ -17,25 +17,33 @@
 pub module
 
 import hint
-import ./schedule { Level, Schedule, link_size }
+import ./schedule { Level, Schedule, cursor_size, link_size }
 import ./varint
 
 pub const default_schedule: [Int; _] = [8, 16, 32, 64, 128, 256, 512, 1024]
 pub const max_capacity = schedule.max_capacity
 
-const cursor_size = 4
 const word_size = 8
 
 // The bytes that a link displaces, besides the marker.
 const moved_size = link_size - 1
 
+pub type RecordSize = schedule.RecordSize
+
 pub type BadSchedule = schedule.BadSchedule
 pub data BadCapacity { capacity: Int }
+pub data RecordTooLarge { needed: i128, capacity: Int }
 pub data Full {}
 
 BadCapacity is Shown {
   fn text(self) -> Text {
     "a pool has from 0 to {max_capacity} bytes, and not {@capacity}"
+  }
+}
+
+RecordTooLarge is Shown {
+  fn text(self) -> Text {
+    "the largest record may need {@needed} bytes, but the pool's capacity is {@capacity}"
   }
 }
 
@@ -53,6 +61,7 @@ Stream is Equal
 pub unique type Pool {
   schedule: Schedule,
   pub readonly capacity: Size,
+  pub readonly reserve: Size,  // Enough room for the largest record.
   memory: List<u8>,
   cursors: List<u32> = [],  // Where each stream's next byte goes.
   first_serial: Size = 0,
@@ -60,18 +69,25 @@ pub unique type Pool {
   pub readonly used: Size = 0,  // The bytes in all the slices and cursors.
 }
 
-// Makes a pool of `capacity` bytes. Each stream's slices have the given sizes in turn, and then the
-// last size repeats.
-pub fn Pool.new(capacity: Int, sizes: [Int] = default_schedule) -> Pool
-    fails BadCapacity | BadSchedule {
+// Makes a pool of `capacity` bytes, which asks for a flush while `largest_record` still fits. Each
+// stream's slices have the given sizes in turn, and then the last size repeats.
+pub fn Pool.new(capacity: Int, largest_record: RecordSize, sizes: [Int] = default_schedule) -> Pool
+    fails BadCapacity | BadSchedule | RecordTooLarge {
   if not 0 <= capacity <= max_capacity { fail BadCapacity { capacity } }
   checked = Schedule.new(sizes)
+  needed = checked.reserve_for(largest_record)
+  if needed > capacity { fail RecordTooLarge { needed, capacity } }
 
   // The padding lets a whole word be loaded at any cursor.
-  Pool { schedule: checked, capacity, memory: List.filled(capacity + word_size - 1, u8(0)) }
+  memory = List.filled(capacity + word_size - 1, u8(0))
+  Pool { schedule: checked, capacity, reserve: Int(needed), memory }
 }
 
 pub fn Pool.room(self) -> Int { @capacity - @used }
+
+// Ask this between records. If it's false, the next record is sure to fit, unless it's larger than
+// the one given to `new`. If it's true, read the streams out and call `release`.
+pub fn Pool.needs_flush(self) -> Bool { @room() < @reserve }
 
 // Starts an empty stream.
 pub fn Pool.open(edit self) -> Stream fails Full {

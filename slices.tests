@@ -2,7 +2,10 @@ import leb128
 import sim
 import tasks
 
-fn pool_of(capacity: Int, sizes: [Int] = default_schedule) -> Pool { Pool.new(capacity, sizes) }
+// Makes a pool that never asks for a flush, so that a test can fill it.
+fn pool_of(capacity: Int, sizes: [Int] = default_schedule) -> Pool {
+  Pool.new(capacity, RecordSize { streams: 0, bytes: 0 }, sizes)
+}
 
 test "a marker becomes a link when a byte doesn't fit, and no sooner" {
   var pool = pool_of(24, [6, 9])

@@ -1,7 +1,7 @@
 // Compares the pool with a plain version, which keeps a list for each stream. It uses only what the
 // package's users can.
 import leb128
-import slices { Pool, Stream }
+import slices { Pool, RecordSize, Stream }
 
 type Model { capacity: Int, sizes: List<Int>, streams: List<List<u8>> = [] }
 
@@ -59,8 +59,8 @@ fn succeeded<E>(call: fn() fails E) -> Bool {
 }
 
 fn compare(capacity: Int, sizes: [Int], steps: [Step]) {
-  var pool = Pool.new(capacity, sizes), model = Model { capacity, sizes }
-  var streams = List<Stream>()
+  var pool = Pool.new(capacity, RecordSize { streams: 0, bytes: 0 }, sizes)
+  var model = Model { capacity, sizes }, streams = List<Stream>()
   for step in steps {
     match step {
       :open => expect succeeded(() => streams.push(pool.open())) == model.open()

@@ -1,0 +1,106 @@
+// A record within the limits has to fit whenever the pool isn't asking for a flush.
+import random
+import slices { Full, Pool, RecordSize, RecordTooLarge, Stream }
+
+const schedules: List<List<Int>> = [[5], [9], [5, 6], [5, 5, 5, 40], [5, 14, 20, 30], [8, 16, 32]]
+
+fn zeros(count: Int) -> List<u8> { List.filled(count, u8(0)) }
+
+test "a flush is requested once less than the reserve is left, and a release ends that" {
+  // The record may need a cursor, a slice of 20, a link and its own 3 bytes.
+  var pool = Pool.new(31 + 12, RecordSize { streams: 1, bytes: 3 }, [8, 20])
+  stream = pool.open()
+  expect pool.reserve == 31 and pool.room() == 31 and not pool.needs_flush()
+
+  pool.append(stream, zeros(8))
+  expect pool.needs_flush()
+
+  pool.release()
+  expect not pool.needs_flush()
+}
+
+test "a pool is refused if it couldn't promise room for even one record" {
+  record = RecordSize { streams: 1, bytes: 3 }
+  expect not Pool.new(31, record, [8, 20]).needs_flush()
+  expect Pool.new(30, record, [8, 20]) fails RecordTooLarge { needed: 31, capacity: 30 }
+
+  huge = RecordSize { streams: 1 << 56, bytes: 1 << 56 }
+  expect Pool.new(1 << 32, huge, [5, 1 << 32]) fails RecordTooLarge { .. }
+}
+
+test "a record beyond the limits is accepted while it fits" {
+  var pool = Pool.new(100, RecordSize { streams: 1, bytes: 1 }, [8])
+  stream = pool.open()
+  pool.append(stream, zeros(30))
+  expect pool.append(stream, zeros(30)) fails Full {}
+  expect pool.read(stream) == zeros(30)
+}
+
+test "the reserve covers a record on a stream of any length, and on a new one" {
+  sizes = schedules[each(0..schedules.size)]
+  for count in 0..60 {
+    var pool = Pool.new(1000, RecordSize { streams: 1, bytes: count }, sizes)
+    pool.append(pool.open(), zeros(count))
+    expect pool.used <= pool.reserve
+
+    for length in 0..100 {
+      pool.release()
+      stream = pool.open()
+      pool.append(stream, zeros(length))
+      before = pool.used
+      pool.append(stream, zeros(count))
+      expect pool.used - before <= pool.reserve
+    }
+  }
+}
+
+test "the worst record needs nearly all of the reserve" {
+  var pool = Pool.new(1 << 20, RecordSize { streams: 50, bytes: 50 })
+  streams = List.filled_by(50, _ => pool.open())
+
+  // This fills a slice of every size in the default schedule, up to the last one's marker.
+  for stream in streams { pool.append(stream, zeros(2040 - 8 * 4 + 3)) }
+
+  before = pool.used
+  for stream in streams { pool.append_byte(stream, 0) }
+  expect pool.used - before == 50 * 1024
+  expect pool.reserve == 50 * (1024 + 32) + 50
+}
+
+type StreamLimit = u8 where 1 <= it <= 6
+
+// Writes a record of exactly the largest size, a few bytes at a time, to old and new streams.
+fn write_record(edit pool: Pool, record: RecordSize, edit rng: random.Rng) {
+  var streams = List<Stream>()
+  for _ in 0..record.streams {
+    number = rng.below(pool.stream_count() + 1)
+    streams.push(if number < pool.stream_count() { pool.stream(number) } else { pool.open() })
+  }
+
+  var left = record.bytes
+  while left > 0 {
+    count = 1 + rng.below(left)
+    pool.append(streams[rng.below(streams.size)], zeros(count))
+    left -= count
+  }
+}
+
+test "a writer that flushes on request never finds the pool full" (
+  streams: StreamLimit,
+  bytes: u8,
+  spare: u8,
+  seed: u64,
+) {
+  record = RecordSize { streams, bytes }
+  var rng = random.new(seed)
+  for sizes in schedules {
+    reserve = Pool.new(10_000, record, sizes).reserve
+    var pool = Pool.new(reserve + 4 * Int(spare), record, sizes)
+    for _ in 0..30 {
+      if pool.needs_flush() { pool.release() }
+      before = pool.used
+      write_record(edit pool, record, edit rng)
+      expect pool.used - before <= reserve
+    }
+  }
+}
