@@ -25,6 +25,12 @@ pub const max_capacity = schedule.max_capacity
 
 const word_size = 8
 
+// A mask for each number of low bytes in a word.
+const low_bytes: [u64; word_size + 1] = [
+  0, 0xff, 0xffff, 0xff_ffff, 0xffff_ffff, 0xff_ffff_ffff, 0xffff_ffff_ffff, 0xff_ffff_ffff_ffff,
+  0xffff_ffff_ffff_ffff,
+]
+
 // The bytes that a link displaces, besides the marker.
 const moved_size = link_size - 1
 
@@ -153,13 +159,19 @@ pub inline fn Pool.append(edit self, stream: Stream, bytes: [u8]) fails Full {
 // Appends a number as a LEB128 varint of 1 to 10 bytes, which std's `leb128.read` decodes.
 pub inline fn Pool.append_varint(edit self, stream: Stream, n: u64) fails Full {
   number = @number_of(stream)
-  if n >= varint.word_limit {
-    (bytes, size) = varint.to_long(n)
-    return @append_run(number, bytes[..size])
+  if n < varint.word_limit {
+    (word, size) = varint.to_word(n)
+    if @try_word(number, word, size) { return }
   }
 
-  (word, size) = varint.to_word(n)
-  if not @try_word(number, word, size) { @append_run(number, word.le_bytes()[..size]) }
+  @append_varint_as_run(number, n)
+}
+
+// This is out of line to keep callers' loops short, so that more of their cache misses overlap.
+fn Pool.append_varint_as_run(edit self, number: Int, n: u64) fails Full {
+  hint.no_inline()
+  (bytes, size) = varint.to_bytes(n)
+  @append_run(number, bytes[..size])
 }
 
 // Appends the low `count` bytes of a word whose other bytes are zero, if they fit in the stream's
@@ -168,7 +180,7 @@ pub inline fn Pool.append_varint(edit self, stream: Stream, n: u64) fails Full {
 inline fn Pool.try_word(edit self, number: Int, word: u64, count: Int) -> Bool {
   at = Int(@cursors[number])
   ahead = @memory.load_le64(at)
-  if ahead.trailing_zeros() < 8 * count { return false }
+  if (ahead & low_bytes[count]) != 0 { return false }
 
   @memory.store_le64(at, ahead | word)
   @cursors[number] = u32(at + count)

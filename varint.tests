@@ -3,11 +3,10 @@ import leb128
 fn expect_standard_encoding(n: u64) {
   var expected = List<u8>()
   leb128.put(edit expected, n)
+  (bytes, size) = to_bytes(n)
+  expect bytes[..size] == expected
   if n < word_limit {
     expect to_word(n) == (expected.load_le64_padded(), expected.size)
-  } else {
-    (bytes, size) = to_long(n)
-    expect bytes[..size] == expected
   }
 }
 
