@@ -137,6 +137,11 @@ pub fn Pool.release(edit self) {
   @used = 0
 }
 
+// Says that a stream will be appended to soon, and changes no result. With many streams, most of an
+// append is a wait for memory, so call this some 16 appends ahead, or for all of a record's streams
+// before you write it.
+pub inline fn Pool.prefetch(self, stream: Stream) { @memory.prefetch(@cursors[@number_of(stream)]) }
+
 pub inline fn Pool.append_byte(edit self, stream: Stream, byte: u8) fails Full {
   number = @number_of(stream)
   var at = Int(@cursors[number])
@@ -269,6 +274,10 @@ pub Chunks is Iterator {
 
     @start = @pool.memory.load_le32(end - link_size)
     @level = @pool.schedule.next(@level)
+
+    // The next call needs that slice's link as well as its first bytes.
+    @pool.memory.prefetch(@start)
+    @pool.memory.prefetch(@start + @pool.schedule.sizes[@level] - 1)
     @pool.memory[start..end - link_size]
   }
 }

@@ -26,13 +26,20 @@ inline fn keep_best(edit best: Duration, work: fn() fails slices.Full) {
   best = min(best, Clock.monotonic() - start)
 }
 
-inline fn time_pool(picks: [u32], append: fn(edit Pool, Stream, Int) fails slices.Full) -> Times {
+inline fn time_pool(
+  picks: [u32],
+  prefetches: Bool,
+  append: fn(edit Pool, Stream, Int) fails slices.Full,
+) -> Times {
   var pool = Pool.new(1 << 30, RecordSize { streams: 1, bytes: 32 })
   var times = Times {}, out = List<u8>()
   for _ in 0..rounds {
     keep_best(edit times.append, () => {
       for _ in 0..stream_count { _ = pool.open() }
-      for turn, pick in picks { append(edit pool, pool.stream(pick), turn) }
+      for turn, pick in picks {
+        if prefetches and picks.get(turn + 16) is some(later) { pool.prefetch(pool.stream(later)) }
+        append(edit pool, pool.stream(pick), turn)
+      }
     })
 
     out.clear()
@@ -70,7 +77,7 @@ inline fn time_lists(picks: [u32], append: fn(edit List<u8>, Int)) -> Times {
 fn report(name: Str, times: Times) {
   nanos = times.append.float_seconds() * 1e9 / F64(append_count)
   Console.print(
-    "{name.pad_end(16)}{nanos.to_fixed(1).pad_start(5)} ns an append, "
+    "{name.pad_end(22)}{nanos.to_fixed(1).pad_start(5)} ns an append, "
       + "{times.bytes / 1_000_000} MB read in {times.read.ms()} ms, "
       + "released in {times.release.ms()} ms"
   )
@@ -82,21 +89,37 @@ fn gap(turn: Int) -> u64 { (u64(turn) *% 0x9e37_79b9_7f4a_7c15) >> (44 + turn % 
 // From 1 to 24 bytes.
 fn run(turn: Int) -> [u8] { "12 Mill Lane, Ashby 4711".bytes[..1 + turn % 24] }
 
+inline fn compare(
+  name: Str,
+  picks: [u32],
+  to_pool: fn(edit Pool, Stream, Int) fails slices.Full,
+  to_list: fn(edit List<u8>, Int),
+) {
+  report("{name}, pool", time_pool(picks, false, to_pool))
+  report("{name}, prefetching", time_pool(picks, true, to_pool))
+  report("{name}, lists", time_lists(picks, to_list))
+}
+
 fn main() {
   picks = zipf_picks()
-  report("bytes, pool", time_pool(picks, (edit pool, stream, turn) => {
-    pool.append_byte(stream, u8.wrap(turn))
-  }))
-
-  report("bytes, lists", time_lists(picks, (edit list, turn) => list.push(u8.wrap(turn))))
-  report("varints, pool", time_pool(picks, (edit pool, stream, turn) => {
-    pool.append_varint(stream, gap(turn))
-  }))
-
-  report("varints, lists", time_lists(picks, (edit list, turn) => leb128.put(edit list, gap(turn))))
-  report(
-    "runs, pool",
-    time_pool(picks, (edit pool, stream, turn) => pool.append(stream, run(turn))),
+  compare(
+    "bytes",
+    picks,
+    (edit pool, stream, turn) => pool.append_byte(stream, u8.wrap(turn)),
+    (edit list, turn) => list.push(u8.wrap(turn)),
   )
-  report("runs, lists", time_lists(picks, (edit list, turn) => list.extend(run(turn))))
+
+  compare(
+    "varints",
+    picks,
+    (edit pool, stream, turn) => pool.append_varint(stream, gap(turn)),
+    (edit list, turn) => leb128.put(edit list, gap(turn)),
+  )
+
+  compare(
+    "runs",
+    picks,
+    (edit pool, stream, turn) => pool.append(stream, run(turn)),
+    (edit list, turn) => list.extend(run(turn)),
+  )
 }
