@@ -33,6 +33,8 @@ BadSchedule is Shown {
 }
 
 pub fn Schedule.new(sizes: [Int]) -> Schedule fails BadSchedule {
+  claim if succeeds { result.sizes == sizes }
+
   if sizes.is_empty() { fail :empty }
   if sizes.size > max_levels { fail :too_many_levels }
 
@@ -52,14 +54,29 @@ pub fn Schedule.next(self, level: Level) -> Level { min(level + 1, @sizes.size -
 // The total size of the new slices, starting with one at `level`, that a stream needs for `count`
 // more bytes. Each makes room for its size less a link.
 pub fn Schedule.chain_size(self, level: Level, count: Size) -> Int {
+  require level < @sizes.size
+
+  claim result == @chain(level, count)
+
   var total = 0, current = level, left = count
   loop {
+    invariant current < @sizes.size and total + @chain(current, left) == @chain(level, count)
+
     size = @sizes[current]
     total += size
     if left <= size - link_size { return total }
     left -= size - link_size
     current = @next(current)
   }
+}
+
+pub spec fn Schedule.chain(self, level: Int, count: Int) -> Int {
+  require 0 <= level < @sizes.size
+  decreases count
+
+  held = @sizes[level] - link_size
+  @sizes[level]
+    + if count > held { @chain(min(level + 1, @sizes.size - 1), count - held) } else { 0 }
 }
 
 // How many different streams a record opens or appends to, and how many bytes it appends in all.

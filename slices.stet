@@ -79,6 +79,8 @@ pub unique type Pool {
 // stream's slices have the given sizes in turn, and then the last size repeats.
 pub fn Pool.new(capacity: Int, largest_record: RecordSize, sizes: [Int] = default_schedule) -> Pool
     fails BadCapacity | BadSchedule | RecordTooLarge {
+  claim if succeeds { result.room() == capacity and not result.needs_flush() }
+
   if not 0 <= capacity <= max_capacity { fail BadCapacity { capacity } }
   checked = Schedule.new(sizes)
   needed = checked.reserve_for(largest_record)
@@ -129,6 +131,8 @@ inline fn Pool.number_of(self, stream: Stream) -> Int {
 // Ends all the streams at once, and keeps their memory for the next batch. It takes time in
 // proportion to `used`.
 pub fn Pool.release(edit self) {
+  claim @room() == @capacity and @stream_count() == 0
+
   @memory[..@next_slice].fill(0)
   @memory[@capacity - @cursors.size * @schedule.sizes[0]..].fill(0)
   @first_serial += @cursors.size
