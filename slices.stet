@@ -99,6 +99,8 @@ pub fn Pool.needs_flush(self) -> Bool { @room() < @reserve }
 
 // Starts an empty stream.
 pub fn Pool.open(edit self) -> Stream fails Full {
+  claim if fails { identical(self, old self) }
+
   size = @schedule.sizes[0]
   if size + cursor_size > @room() { fail Full {} }
 
@@ -147,6 +149,9 @@ pub fn Pool.release(edit self) {
 pub inline fn Pool.prefetch(self, stream: Stream) { @memory.prefetch(@cursors[@number_of(stream)]) }
 
 pub inline fn Pool.append_byte(edit self, stream: Stream, byte: u8) fails Full {
+  claim if fails { identical(self, old self) }
+  claim never allocates
+
   number = @number_of(stream)
   var at = Int(@cursors[number])
   if @memory[at] != 0 {
@@ -160,6 +165,9 @@ pub inline fn Pool.append_byte(edit self, stream: Stream, byte: u8) fails Full {
 
 // Appends all of the bytes, or fails and appends none.
 pub inline fn Pool.append(edit self, stream: Stream, bytes: [u8]) fails Full {
+  claim if fails { identical(self, old self) }
+  claim never allocates
+
   number = @number_of(stream)
   if bytes.size <= word_size and @try_word(number, bytes.load_le64_padded(), bytes.size) { return }
   @append_run(number, bytes)
@@ -167,6 +175,9 @@ pub inline fn Pool.append(edit self, stream: Stream, bytes: [u8]) fails Full {
 
 // Appends a number as a LEB128 varint of 1 to 10 bytes, which std's `leb128.read` decodes.
 pub inline fn Pool.append_varint(edit self, stream: Stream, n: u64) fails Full {
+  claim if fails { identical(self, old self) }
+  claim never allocates
+
   number = @number_of(stream)
   if n < varint.word_limit {
     (word, size) = varint.to_word(n)
@@ -197,6 +208,8 @@ inline fn Pool.try_word(edit self, number: Int, word: u64, count: Int) -> Bool {
 }
 
 fn Pool.append_run(edit self, number: Int, bytes: [u8]) fails Full {
+  claim if fails { identical(self, old self) }
+
   hint.no_inline()
   var at = Int(@cursors[number])
   var count = count_zeros(@memory, at, bytes.size)
