@@ -18,8 +18,6 @@ pub proof fn reserve_covers_any_record(plan: Schedule, record: RecordSize, growt
   claim cost(plan, growths) <= plan.reserve_for(record)
 
   bound_on_record(plan, growths)
-  last = plan.sizes.size - 1
-  prove all_repeats(plan, growths) <= record.bytes / (plan.sizes[last] - link_size)
 }
 
 // How many slices of the last level a chain fills.

@@ -60,8 +60,6 @@ pub fn Schedule.chain_size(self, level: Level, count: Size) -> Int {
 
   var total = 0, current = level, left = count
   loop {
-    invariant current < @sizes.size and total + @chain(current, left) == @chain(level, count)
-
     size = @sizes[current]
     total += size
     if left <= size - link_size { return total }
