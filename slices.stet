@@ -16,7 +16,6 @@
 
 pub module
 
-import hint
 import ./schedule { Level, Schedule, cursor_size, link_size }
 import ./varint
 
@@ -187,9 +186,7 @@ pub inline fn Pool.append_varint(edit self, stream: Stream, n: u64) fails Full {
   @append_varint_as_run(number, n)
 }
 
-// This is out of line to keep callers' loops short, so that more of their cache misses overlap.
 fn Pool.append_varint_as_run(edit self, number: Int, n: u64) fails Full {
-  hint.no_inline()
   (bytes, size) = varint.to_bytes(n)
   @append_run(number, bytes[..size])
 }
@@ -210,7 +207,6 @@ inline fn Pool.try_word(edit self, number: Int, word: u64, count: Int) -> Bool {
 fn Pool.append_run(edit self, number: Int, bytes: [u8]) fails Full {
   claim if fails { identical(self, old self) }
 
-  hint.no_inline()
   var at = Int(@cursors[number])
   var count = count_zeros(@memory, at, bytes.size)
   if count < bytes.size {
@@ -242,7 +238,6 @@ fn count_zeros(memory: [u8], start: Int, limit: Int) -> Int {
 // Turns a full slice's marker into a link, and returns where the stream's next byte goes. The
 // caller has checked that there's room.
 fn Pool.link_new_slice(edit self, marker_at: Int) -> Int {
-  hint.no_inline()
   level = @level_after(marker_at)
   size = @schedule.sizes[level]
   start = @next_slice
