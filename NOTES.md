@@ -15,3 +15,12 @@
 4. The pool never uses more than its capacity, and a call that it refuses changes nothing.
 5. Once I release a batch, I have all the room back, and none of its bytes or streams can turn up in
    the next one.
+
+## Other rules
+- A pool is refused when it's made if even an empty one couldn't promise room for the largest record.
+- The reserve is a little more than the worst record needs. It allows every stream in the record a
+  slice of the largest size, so a large last size means an earlier flush.
+- A flush is only requested. The pool never releases or refuses anything because of it.
+- Appending no bytes succeeds, even in a full pool.
+- The capacity counts slices and cursors. The cursors are in a list beside the pool's block, and its
+  spare room isn't counted.
