@@ -23,6 +23,12 @@ pub const default_schedule: [Int; _] = [8, 16, 32, 64, 128, 256, 512, 1024]
 pub const max_capacity = schedule.max_capacity
 
 const word_size = 8
+const line_size = 64
+
+// Reading prefetches this many links of this many streams at a time, and this much of each slice.
+const read_depth = 7
+const read_group = 128
+const max_prefetch = 1024
 
 // A mask for each number of low bytes in a word.
 const low_bytes: [u64; word_size + 1] = [
@@ -260,7 +266,43 @@ fn Pool.first_slice(self, number: Int) -> Int { @capacity - (number + 1) * @sche
 // Yields a stream's bytes in order, a slice at a time, without copying them. No chunk is empty.
 pub fn Pool.chunks(self, stream: Stream) -> Chunks {
   number = @number_of(stream)
+  if (number + 1) % read_group == 0 { @prefetch_group(number + 1) }
   Chunks { pool: self, start: @first_slice(number), level: 0, cursor: @cursors[number] }
+}
+
+// Prefetches the early slices of a group of streams, for a caller who is reading them in turn. Each
+// link in a chain is a wait for memory, and following many chains side by side overlaps the waits.
+fn Pool.prefetch_group(self, first: Size) {
+  cursors = @cursors[first..].first_items(read_group)
+  var walks = [Walk {}; read_group], count = cursors.size, level: Level = 0
+  for i, cursor in cursors {
+    walks[i] = Walk { start: u32(@first_slice(first + i)), cursor }
+  }
+
+  for _ in 0..read_depth {
+    size = @schedule.sizes[level]
+    level = @schedule.next(level)
+
+    // Streams end at random, so the ones that go on are picked out without a branch.
+    var kept = 0
+    for i in 0..count {
+      Walk { start, cursor } = walks[i]
+      walks[kept] = Walk { start: @memory.load_le32(start + size - link_size), cursor }
+      kept += Int((cursor < start) | (cursor >= start + size))
+    }
+
+    count = kept
+    for walk in walks[..count] { @prefetch_slice(walk.start, level) }
+  }
+}
+
+// A place in a stream's chain of slices.
+data Walk { start: u32 = 0, cursor: u32 = 0 }
+
+inline fn Pool.prefetch_slice(self, start: Int, level: Level) {
+  size = @schedule.sizes[level]
+  @memory.prefetch(start + size - 1)
+  for offset in 0..min(size, max_prefetch) by line_size { @memory.prefetch(start + offset) }
 }
 
 // Returns a copy of a stream's bytes.
@@ -286,10 +328,7 @@ pub Chunks is Iterator {
 
     @start = @pool.memory.load_le32(end - link_size)
     @level = @pool.schedule.next(@level)
-
-    // The next call needs that slice's link as well as its first bytes.
-    @pool.memory.prefetch(@start)
-    @pool.memory.prefetch(@start + @pool.schedule.sizes[@level] - 1)
+    @pool.prefetch_slice(@start, @level)
     @pool.memory[start..end - link_size]
   }
 }

@@ -47,6 +47,15 @@ test "a stream can reach the last of 255 levels" {
   expect pool.chunks(stream).map(chunk => chunk.size) == List.filled(254, 1) + [46, 46, 10]
 }
 
+test "streams read back whether or not their last group is whole" {
+  count = each(read_group - 1, read_group, read_group + 1, 2 * read_group + 9)
+  sizes: List<Int> = each([5], [5, 6, 70], [8, 16, 2000])
+  var pool = pool_of(1 << 20, sizes)
+  contents = List.filled_by(count, number => List.filled(number * 7 % 110, u8.wrap(number)))
+  for bytes in contents { pool.append(pool.open(), bytes) }
+  for number, bytes in contents { expect pool.read(pool.stream(number)) == bytes }
+}
+
 test "a pool can be filled to its last byte" {
   var pool = pool_of(4 + 5 + 7, [5, 7])
   stream = pool.open()
