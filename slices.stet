@@ -18,6 +18,7 @@ pub module
 
 import ./schedule { Level, Schedule, cursor_size, link_size }
 import ./varint
+import ./writer
 
 pub const default_schedule: [Int; _] = [8, 16, 32, 64, 128, 256, 512, 1024]
 pub const max_capacity = schedule.max_capacity
@@ -40,6 +41,7 @@ const low_bytes: [u64; word_size + 1] = [
 const moved_size = link_size - 1
 
 pub type RecordSize = schedule.RecordSize
+pub type Writer = writer.Writer
 
 pub type BadSchedule = schedule.BadSchedule
 pub data BadCapacity { capacity: Int }
@@ -102,6 +104,11 @@ pub fn Pool.room(self) -> Int { @capacity - @used }
 // the one given to `new`. If it's true, read the streams out and call `release`.
 pub fn Pool.needs_flush(self) -> Bool { @room() < @reserve }
 
+// How many opens, and appends of up to `max_size` bytes, are sure to bring no request for a flush.
+internal fn Pool.steps_before_flush(self, max_size: u8) -> Size {
+  @schedule.steps_within(max(@room() - @reserve, 0), max_size)
+}
+
 // Starts an empty stream.
 pub fn Pool.open(edit self) -> Stream fails Full {
   claim if fails { identical(self, old self) }
@@ -129,7 +136,7 @@ pub fn Pool.stream(self, number: Int) -> Stream {
 // Whether a stream is in the current batch. Using one that isn't is a bug, and panics.
 pub fn Pool.has(self, stream: Stream) -> Bool { 0 <= stream.serial - @first_serial < @cursors.size }
 
-inline fn Pool.number_of(self, stream: Stream) -> Int {
+internal inline fn Pool.number_of(self, stream: Stream) -> Int {
   require @has(stream), "the stream has been released, or is another pool's"
 
   stream.serial - @first_serial
@@ -150,14 +157,43 @@ pub fn Pool.release(edit self) {
 
 // Says that a stream will be appended to soon, and changes no result. With many streams, most of an
 // append is a wait for memory, so call this some 16 appends ahead, or for all of a record's streams
-// before you write it.
-pub inline fn Pool.prefetch(self, stream: Stream) { @memory.prefetch(@cursors[@number_of(stream)]) }
+// before you write it. A Writer does that for you, and does it better.
+pub inline fn Pool.prefetch(self, stream: Stream) { @prefetch_tail(@number_of(stream)) }
+
+internal inline fn Pool.prefetch_cursor(self, number: Int) { @cursors.prefetch(number) }
+
+// Prefetches the word at a stream's cursor, which may lie across two cache lines.
+internal inline fn Pool.prefetch_tail(self, number: Int) {
+  at = Int(@cursors[number])
+  @memory.prefetch(at)
+  @memory.prefetch(at + word_size - 1)
+}
 
 pub inline fn Pool.append_byte(edit self, stream: Stream, byte: u8) fails Full {
   claim if fails { identical(self, old self) }
   claim never allocates
 
-  number = @number_of(stream)
+  @put_byte(@number_of(stream), byte)
+}
+
+// Appends all of the bytes, or fails and appends none.
+pub inline fn Pool.append(edit self, stream: Stream, bytes: [u8]) fails Full {
+  claim if fails { identical(self, old self) }
+  claim never allocates
+
+  @put_bytes(@number_of(stream), bytes)
+}
+
+// Appends a number as a LEB128 varint of 1 to 10 bytes, which std's `leb128.read` decodes.
+pub inline fn Pool.append_varint(edit self, stream: Stream, n: u64) fails Full {
+  claim if fails { identical(self, old self) }
+  claim never allocates
+
+  @put_varint(@number_of(stream), n)
+}
+
+// These three are the appends, for a stream that's named by its number.
+internal inline fn Pool.put_byte(edit self, number: Int, byte: u8) fails Full {
   var at = Int(@cursors[number])
   if @memory[at] != 0 {
     if @schedule.sizes[@level_after(at)] > @room() { fail Full {} }
@@ -168,22 +204,12 @@ pub inline fn Pool.append_byte(edit self, stream: Stream, byte: u8) fails Full {
   @cursors[number] = u32(at + 1)
 }
 
-// Appends all of the bytes, or fails and appends none.
-pub inline fn Pool.append(edit self, stream: Stream, bytes: [u8]) fails Full {
-  claim if fails { identical(self, old self) }
-  claim never allocates
-
-  number = @number_of(stream)
+internal inline fn Pool.put_bytes(edit self, number: Int, bytes: [u8]) fails Full {
   if bytes.size <= word_size and @try_word(number, bytes.load_le64_padded(), bytes.size) { return }
   @append_run(number, bytes)
 }
 
-// Appends a number as a LEB128 varint of 1 to 10 bytes, which std's `leb128.read` decodes.
-pub inline fn Pool.append_varint(edit self, stream: Stream, n: u64) fails Full {
-  claim if fails { identical(self, old self) }
-  claim never allocates
-
-  number = @number_of(stream)
+internal inline fn Pool.put_varint(edit self, number: Int, n: u64) fails Full {
   if n < varint.word_limit {
     (word, size) = varint.to_word(n)
     if @try_word(number, word, size) { return }

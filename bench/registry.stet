@@ -1,53 +1,20 @@
 // Times the indexing of an address registry in one pool of 128 MiB. The addresses are made up a
-// block at a time, as a parser would supply them, and that isn't timed.
+// block at a time, as a parser would supply them, and that isn't timed. They go through a Writer,
+// or with `direct` straight to the pool.
 //
-//     registry [ADDRESSES [TERMS]] [prefetch]
-import leb128
+//     registry [ADDRESSES [TERMS]] [direct]
 import random
-import slices { Pool, RecordSize, Stream }
+import slices { Pool, Stream, Writer }
 import xxh
+import ./addresses { Block, largest_address, letters }
 
 const pool_size = 128 << 20
-const min_terms = 5
-const max_terms = 12
-const letters = "12 Mill Lane, Ashby 4711"
 const block_size = 4096
 const output_size = 64 << 10
-
-// One term of an address. Its run is that many of `letters`, and is usually empty.
-data Posting { term: u32, field: u8, run: u8 }
-
-// The postings of some addresses, and how many of them each address has.
-type Block { postings: List<Posting> = [], sizes: List<u8> = [] }
-
-// Picks a rank from 1 to `count` by Zipf's law. The first k ranks weigh about ln(k + 0.5) + gamma.
-fn zipf(edit rng: random.Rng, count: Int) -> Int {
-  gamma = 0.5772156649
-  weight = rng.float() * ((F64(count) + 0.5).ln() + gamma)
-  ((weight - gamma).exp() + 0.5).to_int_clamped(1, count)
-}
-
-fn Block.refill(edit self, edit rng: random.Rng, addresses: Int, terms: Int) {
-  @postings.clear()
-  @sizes.clear()
-  for _ in 0..addresses {
-    size = rng.between(min_terms, max_terms)
-    @sizes.push(u8(size))
-    for _ in 0..size {
-      @postings.push(Posting {
-        // Multiplying by a prime scatters the common terms among the rare ones.
-        term: u32(zipf(edit rng, terms) * 2_654_435_761 % terms),
-        field: u8(max(rng.below(8) - 3, 0)),
-        run: u8(if rng.below(10) == 0 { rng.between(1, letters.size) } else { 0 }),
-      })
-    }
-  }
-}
 
 data Term { stream: Stream? = none, last_address: Int = 0 }
 
 type Index {
-  pool: Pool,
   terms: List<Term>,
   address: Int = 0,
   output: List<u8> = [],
@@ -58,79 +25,87 @@ type Index {
   releasing: Duration = 0s,
 }
 
-fn Index.add_block(edit self, block: Block, prefetches: Bool) {
+fn Index.add_by_writer(edit self, edit writer: Writer, block: Block) {
   var start = 0
   for size in block.sizes {
-    postings = block.postings[start..start + size]
-    start += size
-    if @pool.needs_flush() { @flush() }
-    if prefetches {
-      for posting in postings {
-        if @terms[posting.term].stream is some(stream) { @pool.prefetch(stream) }
-      }
-    }
-
-    for posting in postings {
+    if writer.needs_flush() { @flush(edit writer.pool()) }
+    for posting in block.postings[start..start + size] {
       edit term = @terms[posting.term]
-      stream = term.stream else @pool.open()
-      @pool.append_varint(stream, u64(@address - term.last_address))
-      @pool.append_byte(stream, posting.field)
-      if posting.run > 0 { @pool.append(stream, letters.bytes[..posting.run]) }
+      stream = term.stream else writer.open()
+      writer.append_varint(stream, u64(@address - term.last_address))
+      writer.append_byte(stream, posting.field)
+      if posting.run > 0 { writer.append(stream, letters.bytes[..posting.run]) }
       term = Term { stream, last_address: @address }
     }
 
+    start += size
     @address += 1
   }
 }
 
-fn Index.flush(edit self) {
+fn Index.add_directly(edit self, edit pool: Pool, block: Block) {
+  var start = 0
+  for size in block.sizes {
+    if pool.needs_flush() { @flush(edit pool) }
+    for posting in block.postings[start..start + size] {
+      edit term = @terms[posting.term]
+      stream = term.stream else pool.open()
+      pool.append_varint(stream, u64(@address - term.last_address))
+      pool.append_byte(stream, posting.field)
+      if posting.run > 0 { pool.append(stream, letters.bytes[..posting.run]) }
+      term = Term { stream, last_address: @address }
+    }
+
+    start += size
+    @address += 1
+  }
+}
+
+fn Index.flush(edit self, edit pool: Pool) {
   start = Clock.monotonic()
-  for number in 0..@pool.stream_count() {
-    for chunk in @pool.chunks(@pool.stream(number)) {
+  for number in 0..pool.stream_count() {
+    for chunk in pool.chunks(pool.stream(number)) {
       @output.extend(chunk)
-      if @output.size >= output_size {
-        @hash = xxh.xxh64(@output, @hash)
-        @bytes += @output.size
-        @output.clear()
-      }
+      if @output.size >= output_size { @write_output() }
     }
   }
 
-  @hash = xxh.xxh64(@output, @hash)
-  @bytes += @output.size
-  @output.clear()
+  @write_output()
   read_at = Clock.monotonic()
   @reading += read_at - start
 
-  @pool.release()
+  pool.release()
   for edit term in @terms { term.stream = none }
   @batches += 1
   @releasing += Clock.monotonic() - read_at
 }
 
+fn Index.write_output(edit self) {
+  @hash = xxh.xxh64(@output, @hash)
+  @bytes += @output.size
+  @output.clear()
+}
+
 fn main() {
   numbers = Env.args().filter_map(arg => arg.to_int())
-  addresses = numbers.get(0) else 20_000_000
-  terms = numbers.get(1) else 1_000_000
-  prefetches = Env.args().any(arg => arg == "prefetch")
+  address_count = numbers.get(0) else 20_000_000
+  term_count = numbers.get(1) else 1_000_000
+  is_direct = Env.args().any(arg => arg == "direct")
 
   var start = Clock.monotonic()
-  largest_address = RecordSize {
-    streams: max_terms,
-    bytes: max_terms * (leb128.max_size + 1 + letters.size),
-  }
-
-  var index = Index {
-    pool: Pool.new(pool_size, largest_address),
-    terms: List.filled(terms, Term {}),
-  }
-
+  var writer = Writer.new(Pool.new(pool_size, largest_address))
+  var index = Index { terms: List.filled(term_count, Term {}) }
   var total = Clock.monotonic() - start, rng = random.new(1), block = Block {}
-  while index.address < addresses {
-    block.refill(edit rng, min(block_size, addresses - index.address), terms)
+  while index.address < address_count {
+    block.refill(edit rng, min(block_size, address_count - index.address), term_count)
     start = Clock.monotonic()
-    index.add_block(block, prefetches)
-    if index.address == addresses { index.flush() }
+    if is_direct {
+      index.add_directly(edit writer.pool(), block)
+    } else {
+      index.add_by_writer(edit writer, block)
+    }
+
+    if index.address == address_count { index.flush(edit writer.pool()) }
     total += Clock.monotonic() - start
   }
 

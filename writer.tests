@@ -1,0 +1,135 @@
+// A writer has to be just like a pool that's called directly, which tests/model.tests checks.
+import random
+import sim
+import tasks
+import ./slices { RecordSize }
+
+const schedules: List<List<Int>> = [[5], [5, 6], [5, 5, 5, 40], [5, 14, 20, 30], [8, 16, 32, 1024]]
+
+fn writer_of(capacity: Int) -> Writer {
+  Writer.new(Pool.new(capacity, RecordSize { streams: 0, bytes: 0 }))
+}
+
+fn succeeded<E>(call: fn() fails E) -> Bool {
+  call() catch _ { return false }
+  true
+}
+
+fn expect_same(pool: Pool, direct: Pool) {
+  expect pool.used == direct.used and pool.stream_count() == direct.stream_count()
+  for number in 0..direct.stream_count() {
+    stream = direct.stream(number)
+    expect pool.read(stream) == direct.read(stream)
+  }
+}
+
+// Gives a writer and a pool the same random steps. They ignore a request for a flush for a while,
+// so that the pool runs out.
+fn compare(capacity: Int, sizes: [Int], steps: Int, seed: u64) {
+  record = RecordSize { streams: 1, bytes: 10 }
+  var direct = Pool.new(capacity, record, sizes), rng = random.new(seed)
+  var writer = Writer.new(Pool.new(capacity, record, sizes))
+  for _ in 0..steps {
+    kind = rng.below(8)
+    if kind == 0 or direct.stream_count() == 0 {
+      expect (some(writer.open()) catch _ { none }) == (some(direct.open()) catch _ { none })
+    } else {
+      stream = direct.stream(rng.below(1 + rng.below(direct.stream_count())))
+      if kind <= 3 {
+        byte = u8(rng.below(3))
+        expect succeeded(() => writer.append_byte(stream, byte))
+          == succeeded(() => direct.append_byte(stream, byte))
+      } else if kind <= 6 {
+        n = rng.next() >> rng.between(if steps < slot_count { 0 } else { 32 }, 63)
+        expect succeeded(() => writer.append_varint(stream, n))
+          == succeeded(() => direct.append_varint(stream, n))
+      } else {
+        bytes = rng.bytes(rng.below(40))
+        expect succeeded(() => writer.append(stream, bytes))
+          == succeeded(() => direct.append(stream, bytes))
+      }
+    }
+
+    expect writer.needs_flush() == direct.needs_flush()
+    if direct.needs_flush() and rng.below(30) == 0 {
+      expect_same(writer.pool(), direct)
+      writer.pool().release()
+      direct.release()
+    }
+  }
+
+  expect_same(writer.into_pool(), direct)
+}
+
+test "a writer agrees with its pool as that fills and runs out" (spare: u8, seed: u64) {
+  for sizes in schedules { compare(1100 + 10 * Int(spare), sizes, 600, seed) }
+}
+
+test "a writer agrees with its pool when its queue fills many times" {
+  compare(5 << 20, schedules[each(0..schedules.size)], 5 * slot_count, 1)
+}
+
+test "appends wait in the queue until the pool is lent" {
+  var writer = writer_of(1 << 20)
+  stream = writer.open()
+  writer.append_varint(stream, 300)
+  writer.append_byte(stream, 0)
+  writer.append(stream, "")
+  writer.append(stream, "ab")
+  expect writer.target.read(stream).is_empty()
+  expect writer.pool().read(stream) == [0xac, 2, 0, 'a', 'b']
+}
+
+test "a run or a number that's too large for the queue keeps its place" {
+  run = List.filled(slot_count + each(-3..2), u8(7))
+  var writer = writer_of(8 << 20)
+  stream = writer.open()
+  writer.append_byte(stream, 1)
+  writer.append(stream, run)
+  writer.append_varint(stream, (1 << 32) - 1)
+  writer.append_varint(stream, 1 << 32)
+  expect writer.pool().read(stream)
+    == concat([[1], run, [0xff, 0xff, 0xff, 0xff, 0x0f], [0x80, 0x80, 0x80, 0x80, 0x10]])
+}
+
+test "a flush is requested on time when each append takes the largest slice" {
+  record = RecordSize { streams: 1, bytes: 1 }
+  var writer = Writer.new(Pool.new(100_000, record, [5, 1000]))
+  streams = List.filled_by(200, _ => writer.open())
+  for stream in streams { writer.append(stream, "full") }
+
+  var count = 0
+  while not writer.needs_flush() {
+    writer.append_byte(streams[count], 0)
+    count += 1
+  }
+
+  // The opens leave 98,200 bytes, and the reserve is 1,009.
+  expect count == 98 and writer.pool().room() == 200
+}
+
+test "a writer sees the room that was used while its pool was lent" {
+  var writer = writer_of(10_000)
+  stream = writer.open()
+  edit pool = writer.pool()
+  while succeeded(() => pool.append_byte(stream, 0)) {}
+  expect writer.append_byte(stream, 0) fails Full {}
+}
+
+type Use = append_byte | append | append_varint
+
+test "a released stream is refused at once, and isn't queued" {
+  sim.allow_panics(1)
+  use = each(Use.all)
+  expect tasks.isolated(() => {
+    var writer = writer_of(10_000)
+    released = writer.open()
+    writer.pool().release()
+    _ = writer.open()
+    match use {
+      :append_byte => writer.append_byte(released, 1)
+      :append => writer.append(released, "")
+      :append_varint => writer.append_varint(released, 1)
+    }
+  }) fails tasks.StopReport { .. }
+}
