@@ -205,17 +205,14 @@ internal inline fn Pool.put_byte(edit self, number: Int, byte: u8) fails Full {
 }
 
 internal inline fn Pool.put_bytes(edit self, number: Int, bytes: [u8]) fails Full {
-  if bytes.size <= word_size and @try_word(number, bytes.load_le64_padded(), bytes.size) { return }
-  @append_run(number, bytes)
+  if bytes.size > word_size { return @append_run(number, bytes) }
+  @append_word(number, bytes.load_le64_padded(), bytes.size)
 }
 
 internal inline fn Pool.put_varint(edit self, number: Int, n: u64) fails Full {
-  if n < varint.word_limit {
-    (word, size) = varint.to_word(n)
-    if @try_word(number, word, size) { return }
-  }
-
-  @append_varint_as_run(number, n)
+  if n >= varint.word_limit { return @append_varint_as_run(number, n) }
+  (word, size) = varint.to_word(n)
+  @append_word(number, word, size)
 }
 
 fn Pool.append_varint_as_run(edit self, number: Int, n: u64) fails Full {
@@ -223,17 +220,31 @@ fn Pool.append_varint_as_run(edit self, number: Int, n: u64) fails Full {
   @append_run(number, bytes[..size])
 }
 
-// Appends the low `count` bytes of a word whose other bytes are zero, if they fit in the stream's
-// slice. One load tests them all for the marker, and one store writes them. Bytes beyond them may
-// be another stream's, and are stored back as they were.
-inline fn Pool.try_word(edit self, number: Int, word: u64, count: Int) -> Bool {
+// Appends the low `count` bytes of a word whose other bytes are zero. One load tests them all for
+// the marker, and one store writes them. Bytes beyond them may be another stream's, and are stored
+// back as they were.
+inline fn Pool.append_word(edit self, number: Int, word: u64, count: Int) fails Full {
   at = Int(@cursors[number])
   ahead = @memory.load_le64(at)
-  if (ahead & low_bytes[count]) != 0 { return false }
+  if (ahead & low_bytes[count]) != 0 { return @append_split_word(number, word, count) }
 
   @memory.store_le64(at, ahead | word)
   @cursors[number] = u32(at + count)
-  true
+}
+
+// Appends a word that meets its slice's marker, with a store on each side of the link.
+fn Pool.append_split_word(edit self, number: Int, word: u64, count: Int) fails Full {
+  at = Int(@cursors[number])
+  ahead = @memory.load_le64(at)
+  free = ahead.trailing_zeros() / 8
+  size = @schedule.sizes[@level_after(at + free)]
+  if size < link_size + word_size { return @append_run(number, word.le_bytes()[..count]) }
+  if size > @room() { fail Full {} }
+
+  @memory.store_le64(at, ahead | (word & low_bytes[free]))
+  rest_at = @link_new_slice(at + free)
+  @memory.store_le64(rest_at, word >> (8 * free))
+  @cursors[number] = u32(rest_at + count - free)
 }
 
 fn Pool.append_run(edit self, number: Int, bytes: [u8]) fails Full {

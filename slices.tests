@@ -98,6 +98,27 @@ test "a run that only partly fits leaves no trace" {
   expect pool.read(stream) == "abcdefghij".bytes and pool.room() == 0
 }
 
+test "a word can be split at any byte, if the next slice fits in the pool" {
+  next = each(11, 12)
+  for before in 0..8 {
+    for spare in [-1, 0] {
+      var pool = pool_of(4 + 8 + next + spare, [8, next])
+      stream = pool.open()
+      pool.append(stream, "1234567".bytes[..before])
+      word = "abcdefgh".bytes[..min(8, next + 3 - before)]
+      memory = copy pool.memory
+      if spare < 0 {
+        expect pool.append(stream, word) fails Full {}
+        expect pool.memory == memory
+      } else {
+        pool.append(stream, word)
+        expect pool.read(stream) == concat(["1234567".bytes[..before], word])
+        expect pool.memory[next - 1] == marker_for(1)
+      }
+    }
+  }
+}
+
 test "a varint of any length can be appended at any place in a slice" {
   n = u64(1) << (7 * each(0..10))
   var pool = pool_of(10_000, [5, 13]), expected = List<u8>()

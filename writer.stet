@@ -14,7 +14,7 @@ const slot_count = 4096
 // The most bytes that a slot stands for, which is the size of a u32's varint.
 const slot_size = 5
 
-// Bytes are prefetched this many appends ahead, and cursors twice as many.
+// A stream's bytes are prefetched this many appends ahead.
 const lead = 64
 
 type Slots = u16 where it <= slot_count
@@ -118,10 +118,9 @@ fn Writer.drain(edit self) {
 }
 
 simd fn make_appends(edit pool: Pool, appends: [Append], runs: [u8]) fails Full {
-  for append in appends.first_items(2 * lead) { pool.prefetch_cursor(append.number) }
+  for append in appends { pool.prefetch_cursor(append.number) }
   for append in appends.first_items(lead) { pool.prefetch_tail(append.number) }
   for i, append in appends {
-    if appends.get(i + 2 * lead) is some(later) { pool.prefetch_cursor(later.number) }
     if appends.get(i + lead) is some(later) { pool.prefetch_tail(later.number) }
     match append.payload {
       :byte(byte) => pool.put_byte(append.number, byte)
