@@ -95,6 +95,8 @@ pub fn Schedule.reserve_for(self, record: RecordSize) -> i128 {
 // Returns how many steps are sure to fit in `room`, if each opens a stream or appends at most
 // `max_size` bytes to one.
 pub fn Schedule.steps_within(self, room: Size, max_size: u8) -> Size {
+  claim @reserve_for(RecordSize { streams: result, bytes: result * max_size }) <= room
+
   // The extra link is for what `reserve_for` rounds off.
   room / (Int(@reserve_for(RecordSize { streams: 1, bytes: max_size })) + link_size)
 }
