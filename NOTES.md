@@ -15,6 +15,8 @@
 4. The pool never uses more than its capacity, and a call that it refuses changes nothing.
 5. Once I release a batch, I have all the room back, and none of its bytes or streams can turn up in
    the next one.
+6. Going through a Writer changes no result: I get the same bytes, the same failures and the same
+   requests for a flush, at the same calls.
 
 ## Other rules
 - A pool is refused when it's made if even an empty one couldn't promise room for the largest record.
@@ -24,3 +26,6 @@
 - Appending no bytes succeeds, even in a full pool.
 - The capacity counts slices and cursors. The cursors are in a list beside the pool's block, and its
   spare room isn't counted.
+- A Writer's queue isn't counted in the capacity either.
+- A Writer's queue is shorter when there's little room for slices of the largest size, so a last size
+  of a megabyte or so loses much of its gain.
