@@ -6,7 +6,6 @@
 // The queue never holds more than the pool is sure to take without asking for a flush. So a queued
 // append can't fail, and `needs_flush` has the answer that it would have without a queue. As the
 // pool fills, the queue gets shorter, and the last appends go straight to the pool.
-import hint
 import ./slices { Full, Pool, Stream }
 
 const slot_count = 4096
@@ -99,7 +98,6 @@ inline fn Writer.push(edit self, stream: Stream, payload: Payload) {
 
 // Makes a call that can't be queued, after those that were, and then starts a new queue.
 fn Writer.directly<T>(edit self, call: fn(edit Pool) -> T fails Full) -> T fails Full {
-  hint.no_inline()
   @drain()
   answer = call(edit @target)
   @limit = min(@target.steps_before_flush(slot_size), slot_count)
