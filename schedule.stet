@@ -4,6 +4,9 @@
 pub const link_size = 4
 pub const max_capacity = 1 << 32
 
+// The bytes that a link displaces, besides the marker.
+pub const moved_size = link_size - 1
+
 // Besides its slices, a stream takes one offset for its cursor.
 pub const cursor_size = 4
 

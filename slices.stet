@@ -16,7 +16,7 @@
 
 pub module
 
-import ./schedule { Level, Schedule, cursor_size, link_size }
+import ./schedule { Level, Schedule, cursor_size, link_size, moved_size }
 import ./varint
 import ./writer
 
@@ -36,9 +36,6 @@ const low_bytes: [u64; word_size + 1] = [
   0, 0xff, 0xffff, 0xff_ffff, 0xffff_ffff, 0xff_ffff_ffff, 0xffff_ffff_ffff, 0xff_ffff_ffff_ffff,
   0xffff_ffff_ffff_ffff,
 ]
-
-// The bytes that a link displaces, besides the marker.
-const moved_size = link_size - 1
 
 pub type RecordSize = schedule.RecordSize
 pub type Writer = writer.Writer

@@ -1,0 +1,83 @@
+// The plain version of a pool, with a list for each stream. Claims are stated in its terms, and
+// none of it is built.
+import ./schedule { RecordSize, Schedule, cursor_size, link_size, moved_size }
+
+pub spec data Batch {
+  plan: Schedule,
+  capacity: Int,
+  largest_record: RecordSize,
+  first_serial: Int = 0,  // How many streams the earlier batches had.
+  streams: List<List<u8>> = [],
+}
+
+// The total size of the slices, from one at `level` on, that `length` bytes are kept in. A slice
+// gives up one byte for its marker if it's the last, and otherwise four for its link.
+pub spec fn slices_for(plan: Schedule, level: Int, length: Int) -> Int {
+  require 0 <= level < plan.sizes.size
+  decreases length
+
+  claim result == plan.chain(level, length - moved_size)
+  claim result >= plan.sizes[level]
+
+  size = plan.sizes[level]
+  if length < size { return size }
+  size + slices_for(plan, min(level + 1, plan.sizes.size - 1), length - (size - link_size))
+}
+
+// What a stream of `length` bytes takes from its pool.
+pub spec fn footprint(plan: Schedule, length: Int) -> Int {
+  cursor_size + slices_for(plan, 0, length)
+}
+
+pub spec fn Batch.used(self) -> Int { @streams.sum(bytes => footprint(@plan, bytes.size)) }
+
+pub spec fn Batch.fits(self) -> Bool { @used() <= @capacity }
+
+pub spec fn Batch.needs_flush(self) -> Bool {
+  @capacity - @used() < @plan.reserve_for(@largest_record)
+}
+
+pub spec fn Batch.has(self, number: Int) -> Bool { 0 <= number < @streams.size }
+
+pub spec fn Batch.opened(self) -> Batch {
+  claim result.used() == @used() + cursor_size + @plan.sizes[0]
+
+  Batch { ..self, streams: @streams + [[]] }
+}
+
+pub spec fn Batch.appended(self, number: Int, bytes: [u8]) -> Batch {
+  require @has(number)
+
+  spec length = @streams[number].size
+  claim result.used() == @used() + footprint(@plan, length + bytes.size) - footprint(@plan, length)
+
+  Batch { ..self, streams: @streams.with_item_at(number, @streams[number] + bytes) }
+}
+
+pub spec fn Batch.released(self) -> Batch {
+  Batch { ..self, first_serial: @first_serial + @streams.size, streams: [] }
+}
+
+// Whether `later` is this batch and one record that's within the limits. The record is measured by
+// what it leaves: how many streams are new or longer, and how many more bytes there are.
+pub spec fn Batch.permits(self, later: Batch) -> Bool {
+  later == Batch { ..self, streams: later.streams }
+    and later.streams.size >= @streams.size
+    and (every number in 0..later.streams.size { @added(later, number) >= 0 })
+    and range_list(0, later.streams.size).count(number => @is_touched(later, number))
+      <= @largest_record.streams
+    and range_list(0, later.streams.size).sum(number => @added(later, number))
+      <= @largest_record.bytes
+}
+
+pub spec fn Batch.length(self, number: Int) -> Int {
+  if @has(number) { @streams[number].size } else { 0 }
+}
+
+pub spec fn Batch.added(self, later: Batch, number: Int) -> Int {
+  later.length(number) - @length(number)
+}
+
+pub spec fn Batch.is_touched(self, later: Batch, number: Int) -> Bool {
+  not @has(number) or @added(later, number) != 0
+}
