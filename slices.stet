@@ -18,12 +18,12 @@ pub module
 
 import ./schedule { Level, Schedule, cursor_size, link_size, moved_size }
 import ./varint
+import ./words { word_size }
 import ./writer
 
 pub const default_schedule: [Int; _] = [8, 16, 32, 64, 128, 256, 512, 1024]
 pub const max_capacity = schedule.max_capacity
 
-const word_size = 8
 const line_size = 64
 
 // Reading prefetches this many links of this many streams at a time, and this much of each slice.

@@ -1,0 +1,378 @@
+// Where a batch's bytes are in a pool's memory, and why no write disturbs another stream. This is
+// only for proofs. A pool keeps a Layout beside its real fields, and each of its changes is one of
+// the steps here, which keep a layout sound.
+import ./batch { Batch }
+import ./schedule { Schedule, link_size, max_capacity, moved_size }
+import ./words { word_size }
+
+pub spec data Layout {
+  batch: Batch,
+  memory: List<u8>,
+  next_slice: Int = 0,
+  chains: List<List<Int>> = [],  // Where each of a stream's slices starts.
+  cursors: List<Int> = [],
+}
+
+// The level and the size of a stream's slice number `i`.
+pub spec fn level_at(plan: Schedule, i: Int) -> Int { max(0, min(i, plan.sizes.size - 1)) }
+pub spec fn size_at(plan: Schedule, i: Int) -> Int { plan.sizes[level_at(plan, i)] }
+
+// How many of a stream's bytes come before its slice number `i`.
+pub spec fn offset_at(plan: Schedule, i: Int) -> Int {
+  decreases i
+
+  claim result >= 0
+
+  if i <= 0 { 0 } else { offset_at(plan, i - 1) + size_at(plan, i - 1) - link_size }
+}
+
+pub spec fn link_at(memory: [u8], at: Int) -> Int {
+  require 0 <= at <= memory.size - link_size
+
+  Int(memory[at])
+    + 0x100 * Int(memory[at + 1])
+    + 0x1_0000 * Int(memory[at + 2])
+    + 0x100_0000 * Int(memory[at + 3])
+}
+
+pub spec fn are_zeros(memory: [u8], start: Int, end: Int) -> Bool {
+  0 <= start <= end <= memory.size and every at in start..end { memory[at] == 0 }
+}
+
+// Where a stream's first slice starts.
+pub spec fn Layout.home(self, number: Int) -> Int {
+  @batch.capacity - (number + 1) * @batch.plan.sizes[0]
+}
+
+// The bytes from `next_slice` to here are in no slice.
+pub spec fn Layout.gap_end(self) -> Int { @home(@chains.size - 1) }
+
+pub spec fn Layout.has_slice(self, number: Int, i: Int) -> Bool {
+  0 <= number < @chains.size and 0 <= i < @chains[number].size
+}
+
+pub spec fn Layout.is_sound(self) -> Bool {
+  0 <= @batch.capacity <= max_capacity
+    and @memory.size == @batch.capacity + word_size - 1
+    and @chains.size == @cursors.size == @batch.streams.size
+    and are_zeros(@memory, @next_slice, @gap_end())
+    and are_zeros(@memory, @batch.capacity, @memory.size)
+    and @has_chains()
+}
+
+pub spec fn Layout.has_chains(self) -> Bool {
+  opaque
+
+  are_apart(@batch.plan, @chains)
+    and (every number in 0..@chains.size {
+      @chains[number].size > 0 and @chains[number][0] == @home(number)
+    })
+    and every number in 0..@chains.size {
+      every i in 0..@chains[number].size { @is_placed(number, i) and @holds(number, i) }
+    }
+}
+
+// No two slices overlap.
+spec fn are_apart(plan: Schedule, chains: [List<Int>]) -> Bool {
+  opaque
+
+  every a in 0..chains.size {
+    every i in 0..chains[a].size {
+      every b in 0..chains.size {
+        every j in 0..chains[b].size {
+          (a == b and i == j)
+            or chains[a][i] + size_at(plan, i) <= chains[b][j]
+            or chains[b][j] + size_at(plan, j) <= chains[a][i]
+        }
+      }
+    }
+  }
+}
+
+// A slice is on one side of the gap or the other.
+pub spec fn Layout.is_placed(self, number: Int, i: Int) -> Bool {
+  require @has_slice(number, i)
+
+  start = @chains[number][i]
+  end = start + size_at(@batch.plan, i)
+  (0 <= start and end <= @next_slice) or (@gap_end() <= start and end <= @batch.capacity)
+}
+
+// A slice has its share of the stream's bytes. After them, the last one has the cursor, zeros and
+// a marker, and any other has a link.
+pub spec fn Layout.holds(self, number: Int, i: Int) -> Bool {
+  opaque
+
+  require @has_slice(number, i)
+
+  if number >= @cursors.size or number >= @batch.streams.size { return false }
+  bytes = @batch.streams[number]
+  start = @chains[number][i]
+  end = start + size_at(@batch.plan, i)
+  offset = offset_at(@batch.plan, i)
+  if start < 0 or end > @memory.size { return false }
+  if i < @chains[number].size - 1 {
+    return is_copy(@memory, start, end - link_size, bytes, offset)
+      and link_at(@memory, end - link_size) == @chains[number][i + 1]
+  }
+
+  cursor = @cursors[number]
+  cursor - start == bytes.size - offset
+    and is_copy(@memory, start, cursor, bytes, offset)
+    and are_zeros(@memory, cursor, end - 1)
+    and @memory[end - 1] == level_at(@batch.plan, i) + 1
+}
+
+// The memory from `start` to `end` has the bytes from `offset` on.
+pub spec fn is_copy(memory: [u8], start: Int, end: Int, bytes: [u8], offset: Int) -> Bool {
+  0 <= start <= end <= memory.size
+    and 0 <= offset <= bytes.size - (end - start)
+    and every at in start..end { memory[at] == bytes[offset + at - start] }
+}
+
+// The position of a stream's last slice in its chain, and where that slice's marker is.
+pub spec fn Layout.last(self, number: Int) -> Int {
+  if 0 <= number < @chains.size { @chains[number].size - 1 } else { 0 }
+}
+
+pub spec fn Layout.marker(self, number: Int) -> Int {
+  last = @last(number)
+  if @has_slice(number, last) { @chains[number][last] + size_at(@batch.plan, last) - 1 } else { 0 }
+}
+
+// All that an append has to know about a stream's last slice.
+pub proof fn Layout.tail(self, number: Int) {
+  require @is_sound(), @batch.has(number)
+
+  spec last = @last(number)
+  spec marker = @marker(number)
+  claim last >= 0 and @is_placed(number, last)
+  claim 0 <= @chains[number][last] <= @cursors[number] <= marker < @batch.capacity
+  claim are_zeros(@memory, @cursors[number], marker)
+  claim @memory[marker] == level_at(@batch.plan, last) + 1
+  claim @batch.streams[number].size
+    == offset_at(@batch.plan, last) + @cursors[number] - @chains[number][last]
+
+  @slice(number, 0)
+  @slice(number, @last(number))
+  unfold @holds(number, @last(number))
+}
+
+pub proof fn Layout.slice(self, number: Int, i: Int) {
+  require @is_sound(), @batch.has(number), i == 0 or @has_slice(number, i)
+
+  claim @has_slice(number, i) and @is_placed(number, i) and @holds(number, i)
+  claim @chains[number][0] == @home(number)
+
+  unfold @has_chains()
+}
+
+pub proof fn Layout.apart(self, a: Int, i: Int, b: Int, j: Int) {
+  require @is_sound(), @has_slice(a, i), @has_slice(b, j)
+
+  claim (a == b and i == j)
+    or @chains[a][i] + size_at(@batch.plan, i) <= @chains[b][j]
+    or @chains[b][j] + size_at(@batch.plan, j) <= @chains[a][i]
+
+  unfold @has_chains()
+  unfold are_apart(@batch.plan, @chains)
+}
+
+// A slice still holds its bytes after a step that leaves its memory alone.
+proof fn still_holds(before: Layout, after: Layout, number: Int, i: Int) {
+  require before.has_slice(number, i), after.has_slice(number, i), before.holds(number, i)
+  require after.batch.plan == before.batch.plan, after.memory.size == before.memory.size
+  require before.batch.has(number), after.batch.has(number)
+  require number < before.cursors.size, number < after.cursors.size
+  require after.chains[number][i] == before.chains[number][i]
+  require every at in 0..before.memory.size {
+    if 0 <= at - before.chains[number][i] < size_at(before.batch.plan, i) {
+      after.memory[at] == before.memory[at]
+    }
+  }
+
+  require if i < before.last(number) {
+    i < after.last(number)
+      and after.chains[number][i + 1] == before.chains[number][i + 1]
+      and before.batch.streams[number].is_prefix_of(after.batch.streams[number])
+  } else {
+    i == after.last(number)
+      and after.cursors[number] == before.cursors[number]
+      and after.batch.streams[number] == before.batch.streams[number]
+  }
+
+  claim after.holds(number, i)
+
+  unfold before.holds(number, i)
+  unfold after.holds(number, i)
+}
+
+// A layout with no streams, in memory that's all zeros.
+pub spec fn empty(batch: Batch, memory: [u8]) -> Layout {
+  require batch.streams.size == 0, 0 <= batch.capacity <= max_capacity
+  require memory.size == batch.capacity + word_size - 1, are_zeros(memory, 0, memory.size)
+
+  claim result.is_sound()
+
+  Layout { batch, memory }
+}
+
+// `after` is `before` with `part` written at `start`.
+pub spec fn is_written(before: [u8], after: [u8], start: Int, part: [u8]) -> Bool {
+  after.size == before.size and every at in 0..after.size {
+    after[at] == if start <= at < start + part.size { part[at - start] } else { before[at] }
+  }
+}
+
+// Adds a stream, whose first slice has been given its marker in `memory`.
+pub spec fn Layout.opened(self, memory: [u8]) -> Layout {
+  require @is_sound(), @next_slice <= @home(@chains.size)
+  require is_written(@memory, memory, @gap_end() - 1, [1])
+
+  claim result.is_sound()
+
+  start = @home(@chains.size)
+  after = Layout {
+    ..self,
+    batch: @batch.opened(),
+    memory,
+    chains: @chains + [[start]],
+    cursors: @cursors + [start],
+  }
+
+  prove after.gap_end() == start and start + @batch.plan.sizes[0] == @gap_end()
+  prove after.holds(@chains.size, 0) by { unfold after.holds(@chains.size, 0) }
+  prove every number in 0..@chains.size {
+    every i in 0..@chains[number].size { @is_placed(number, i) and after.holds(number, i) }
+  } by {
+    @slice(number, i)
+    still_holds(self, after, number, i)
+  }
+
+  proof unfold @has_chains()
+  prove are_apart(@batch.plan, after.chains) by {
+    unfold are_apart(@batch.plan, @chains)
+    unfold are_apart(@batch.plan, after.chains)
+  }
+
+  proof unfold after.has_chains()
+  after
+}
+
+// Appends bytes that fit in the stream's last slice, and have been written there in `memory`.
+pub spec fn Layout.written(self, number: Int, part: [u8], memory: [u8]) -> Layout {
+  require @is_sound(), @batch.has(number)
+  require @cursors[number] + part.size <= @marker(number)
+  require is_written(@memory, memory, @cursors[number], part)
+
+  claim result.is_sound()
+
+  after = Layout {
+    ..self,
+    batch: @batch.appended(number, part),
+    memory,
+    cursors: @cursors.with_item_at(number, @cursors[number] + part.size),
+  }
+
+  last = @last(number)
+  proof @tail(number)
+  prove after.holds(number, last) by {
+    @slice(number, last)
+    unfold @holds(number, last)
+    unfold after.holds(number, last)
+  }
+
+  prove every other in 0..@chains.size {
+    every i in 0..@chains[other].size { after.holds(other, i) }
+  } by {
+    @slice(other, i)
+    @apart(other, i, number, last)
+    if other != number or i != last { still_holds(self, after, other, i) }
+  }
+
+  proof unfold @has_chains()
+  proof unfold after.has_chains()
+  after
+}
+
+// In `after`, the marker at `marker` and the bytes before it have become a link to `start`, those
+// bytes have moved there, and the new slice ends at `end` with a marker for `level`.
+pub spec fn is_linked(
+  before: [u8],
+  after: [u8],
+  marker: Int,
+  start: Int,
+  end: Int,
+  level: Int,
+) -> Bool {
+  link = marker - moved_size
+  after.size == before.size
+    and 0 <= link
+    and marker < after.size
+    and link_at(after, link) == start
+    and every at in 0..after.size {
+      link <= at <= marker
+        or Int(after[at])
+          == if start <= at < start + moved_size {
+            Int(before[link + at - start])
+          } else if at == end - 1 {
+            level + 1
+          } else {
+            Int(before[at])
+          }
+    }
+}
+
+// Gives a stream whose last slice is full its next slice, which has been linked in `memory`.
+pub spec fn Layout.linked(self, number: Int, memory: [u8]) -> Layout {
+  require @is_sound(), @batch.has(number), @cursors[number] == @marker(number)
+  require @next_slice + size_at(@batch.plan, @last(number) + 1) <= @gap_end()
+  require is_linked(
+    @memory,
+    memory,
+    @marker(number),
+    @next_slice,
+    @next_slice + size_at(@batch.plan, @last(number) + 1),
+    level_at(@batch.plan, @last(number) + 1),
+  )
+
+  claim result.is_sound()
+
+  last = @last(number)
+  after = Layout {
+    ..self,
+    memory,
+    next_slice: @next_slice + size_at(@batch.plan, last + 1),
+    chains: @chains.with_item_at(number, @chains[number] + [@next_slice]),
+    cursors: @cursors.with_item_at(number, @next_slice + moved_size),
+  }
+
+  proof @tail(number)
+  proof @slice(number, last)
+  prove after.holds(number, last) by {
+    unfold @holds(number, last)
+    unfold after.holds(number, last)
+  }
+
+  prove after.holds(number, last + 1) by {
+    unfold @holds(number, last)
+    unfold after.holds(number, last + 1)
+  }
+
+  prove every other in 0..@chains.size {
+    every i in 0..@chains[other].size { @is_placed(other, i) and after.holds(other, i) }
+  } by {
+    @slice(other, i)
+    @apart(other, i, number, last)
+    if other != number or i != last { still_holds(self, after, other, i) }
+  }
+
+  proof unfold @has_chains()
+  prove are_apart(@batch.plan, after.chains) by {
+    unfold are_apart(@batch.plan, @chains)
+    unfold are_apart(@batch.plan, after.chains)
+  }
+
+  proof unfold after.has_chains()
+  after
+}
