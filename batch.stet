@@ -2,12 +2,12 @@
 // none of it is built.
 import ./schedule { RecordSize, Schedule, cursor_size, link_size, moved_size }
 
-pub spec data Batch {
-  plan: Schedule,
-  capacity: Int,
-  largest_record: RecordSize,
-  first_serial: Int = 0,  // How many streams the earlier batches had.
-  streams: List<List<u8>> = [],
+pub spec type Batch {
+  internal plan: Schedule,
+  pub capacity: Int,
+  pub largest_record: RecordSize,
+  pub first_serial: Int = 0,  // How many streams the earlier batches had.
+  pub streams: List<List<u8>> = [],
 }
 
 // The total size of the slices, from one at `level` on, that `length` bytes are kept in. A slice
@@ -52,6 +52,14 @@ pub spec fn Batch.appended(self, number: Int, bytes: [u8]) -> Batch {
   claim result.used() == @used() + footprint(@plan, length + bytes.size) - footprint(@plan, length)
 
   Batch { ..self, streams: @streams.with_item_at(number, @streams[number] + bytes) }
+}
+
+// Appending some bytes in two parts is the same as appending them at once.
+pub proof fn Batch.appends_join(self, number: Int, bytes: [u8], middle: Int, end: Int) {
+  require @has(number), 0 <= middle <= end <= bytes.size
+
+  claim @appended(number, bytes[..middle]).appended(number, bytes[middle..end])
+    == @appended(number, bytes[..end])
 }
 
 pub spec fn Batch.released(self) -> Batch {

@@ -1,9 +1,9 @@
 // Where a batch's bytes are in a pool's memory, and why no write disturbs another stream. This is
 // only for proofs. A pool keeps a Layout beside its real fields, and each of its changes is one of
 // the steps here, which keep a layout sound.
-import ./batch { Batch }
+import ./batch { Batch, slices_for }
 import ./schedule { Schedule, link_size, max_capacity, moved_size }
-import ./words { word_size }
+import ./words { are_zeros, is_written, word_size }
 
 pub spec data Layout {
   batch: Batch,
@@ -33,10 +33,6 @@ pub spec fn link_at(memory: [u8], at: Int) -> Int {
     + 0x100 * Int(memory[at + 1])
     + 0x1_0000 * Int(memory[at + 2])
     + 0x100_0000 * Int(memory[at + 3])
-}
-
-pub spec fn are_zeros(memory: [u8], start: Int, end: Int) -> Bool {
-  0 <= start <= end <= memory.size and every at in start..end { memory[at] == 0 }
 }
 
 // Where a stream's first slice starts.
@@ -130,6 +126,8 @@ pub spec fn is_copy(memory: [u8], start: Int, end: Int, bytes: [u8], offset: Int
     and every at in start..end { memory[at] == bytes[offset + at - start] }
 }
 
+pub spec fn Layout.cursor(self, number: Int) -> Int { @cursors.get(number) else 0 }
+
 // The position of a stream's last slice in its chain, and where that slice's marker is.
 pub spec fn Layout.last(self, number: Int) -> Int {
   if 0 <= number < @chains.size { @chains[number].size - 1 } else { 0 }
@@ -178,6 +176,40 @@ pub proof fn Layout.apart(self, a: Int, i: Int, b: Int, j: Int) {
   unfold are_apart(@batch.plan, @chains)
 }
 
+// A stream only has a second slice once it has a byte there, besides those that were moved. That's
+// false for a moment, between linking a slice and writing to it.
+pub spec fn Layout.is_tight(self, number: Int) -> Bool { @will_be_tight(number, 0) }
+
+spec fn Layout.will_be_tight(self, number: Int, to_come: Int) -> Bool {
+  last = @last(number)
+  last == 0 or @batch.length(number) + to_come > offset_at(@batch.plan, last) + moved_size
+}
+
+// The slices that an append links are the ones that the plain version charges for.
+pub proof fn Layout.cost_of_append(self, number: Int, part: [u8]) {
+  require @is_sound(), @batch.has(number), @is_tight(number)
+
+  claim @batch.appended(number, part).used() == @batch.used() + @room_needed(number, part.size)
+
+  last = @last(number)
+  in_last = @batch.length(number) - offset_at(@batch.plan, last)
+  @tail(number)
+  skip_slices(@batch.plan, last, in_last)
+  skip_slices(@batch.plan, last, in_last + part.size)
+}
+
+proof fn skip_slices(plan: Schedule, count: Int, rest: Int) {
+  require count == 0 or (count > 0 and rest > moved_size)
+  decreases count
+
+  claim slices_for(plan, 0, offset_at(plan, count) + rest)
+    == offset_at(plan, count) + link_size * count + slices_for(plan, level_at(plan, count), rest)
+
+  if count > 0 {
+    skip_slices(plan, count - 1, rest + size_at(plan, count - 1) - link_size)
+  }
+}
+
 // A slice still holds its bytes after a step that leaves its memory alone.
 proof fn still_holds(before: Layout, after: Layout, number: Int, i: Int) {
   require before.has_slice(number, i), after.has_slice(number, i), before.holds(number, i)
@@ -217,10 +249,27 @@ pub spec fn empty(batch: Batch, memory: [u8]) -> Layout {
   Layout { batch, memory }
 }
 
-// `after` is `before` with `part` written at `start`.
-pub spec fn is_written(before: [u8], after: [u8], start: Int, part: [u8]) -> Bool {
-  after.size == before.size and every at in 0..after.size {
-    after[at] == if start <= at < start + part.size { part[at - start] } else { before[at] }
+// An append of `bytes`, which began at `before`, has `rest` left to write.
+pub spec fn Layout.is_partway(self, before: Layout, number: Int, bytes: [u8], rest: [u8]) -> Bool {
+  require before.batch.has(number)
+
+  done = bytes.size - rest.size
+  @is_sound()
+    and done >= 0
+    and rest == bytes[done..]
+    and @batch == before.batch.appended(number, bytes[..done])
+    and @gap_end() == before.gap_end()
+    and @will_be_tight(number, rest.size)
+    and every other in 0..@chains.size { other == number or @is_tight(other) }
+}
+
+// What it takes to link the slices for `count` more bytes.
+pub spec fn Layout.room_needed(self, number: Int, count: Int) -> Int {
+  beyond = @cursor(number) + count - @marker(number)
+  if beyond <= 0 {
+    0
+  } else {
+    @batch.plan.chain(level_at(@batch.plan, @last(number) + 1), beyond)
   }
 }
 
@@ -262,8 +311,8 @@ pub spec fn Layout.opened(self, memory: [u8]) -> Layout {
 // Appends bytes that fit in the stream's last slice, and have been written there in `memory`.
 pub spec fn Layout.written(self, number: Int, part: [u8], memory: [u8]) -> Layout {
   require @is_sound(), @batch.has(number)
-  require @cursors[number] + part.size <= @marker(number)
-  require is_written(@memory, memory, @cursors[number], part)
+  require @cursor(number) + part.size <= @marker(number)
+  require is_written(@memory, memory, @cursor(number), part)
 
   claim result.is_sound()
 
@@ -325,7 +374,7 @@ pub spec fn is_linked(
 
 // Gives a stream whose last slice is full its next slice, which has been linked in `memory`.
 pub spec fn Layout.linked(self, number: Int, memory: [u8]) -> Layout {
-  require @is_sound(), @batch.has(number), @cursors[number] == @marker(number)
+  require @is_sound(), @batch.has(number), @cursor(number) == @marker(number)
   require @next_slice + size_at(@batch.plan, @last(number) + 1) <= @gap_end()
   require is_linked(
     @memory,

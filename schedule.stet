@@ -75,6 +75,8 @@ pub spec fn Schedule.chain(self, level: Int, count: Int) -> Int {
   require 0 <= level < @sizes.size
   decreases count
 
+  claim result >= @sizes[level]
+
   held = @sizes[level] - link_size
   @sizes[level]
     + if count > held { @chain(min(level + 1, @sizes.size - 1), count - held) } else { 0 }

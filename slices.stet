@@ -16,9 +16,12 @@
 
 pub module
 
-import ./schedule { Level, Schedule, cursor_size, link_size, moved_size }
+import leb128
+import ./batch
+import ./layout { Layout, is_linked, level_at }
+import ./schedule { Level, Schedule, SliceSize, cursor_size, link_size, moved_size }
 import ./varint
-import ./words { word_size }
+import ./words { are_zeros, bytes_of, has_only, low_bytes, word_size }
 import ./writer
 
 pub const default_schedule: [Int; _] = [8, 16, 32, 64, 128, 256, 512, 1024]
@@ -31,13 +34,8 @@ const read_depth = 7
 const read_group = 128
 const max_prefetch = 1024
 
-// A mask for each number of low bytes in a word.
-const low_bytes: [u64; word_size + 1] = [
-  0, 0xff, 0xffff, 0xff_ffff, 0xffff_ffff, 0xff_ffff_ffff, 0xffff_ffff_ffff, 0xff_ffff_ffff_ffff,
-  0xffff_ffff_ffff_ffff,
-]
-
 pub type RecordSize = schedule.RecordSize
+pub type Batch = batch.Batch
 pub type Writer = writer.Writer
 
 pub type BadSchedule = schedule.BadSchedule
@@ -77,6 +75,28 @@ pub unique type Pool {
   first_serial: Size = 0,
   next_slice: Size = 0,
   pub readonly used: Size = 0,  // The bytes in all the slices and cursors.
+  layout: ProofOnly<Layout>,
+}
+  // A pool uses just what its streams' lengths and its schedule call for, within its capacity.
+  claim @used == @layout.batch.used() and @used <= @capacity
+  claim @reserve == @schedule.reserve_for(@layout.batch.largest_record) and @reserve <= @capacity
+
+  // Its memory has its streams' bytes.
+  claim @layout.is_sound() and every number in 0..@cursors.size { @layout.is_tight(number) }
+  claim @layout.memory == @memory and @layout.cursors == @cursors
+  claim @layout.next_slice == @next_slice
+  claim @layout.batch.plan == @schedule and @layout.batch.capacity == @capacity
+  claim @layout.batch.first_serial == @first_serial
+  claim @used == @next_slice + @capacity - @layout.gap_end() + cursor_size * @cursors.size
+
+// The pool as a plain list for each stream, which is what the claims below are about.
+pub spec fn Pool.batch(self) -> Batch { @layout.batch }
+
+// What the batch would be with these bytes appended, whether or not they fit.
+pub spec fn Pool.with_bytes(self, stream: Stream, bytes: [u8]) -> Batch {
+  require @has(stream)
+
+  @batch().appended(stream.serial - @first_serial, bytes)
 }
 
 // Makes a pool of `capacity` bytes, which asks for a flush while `largest_record` still fits. Each
@@ -84,6 +104,10 @@ pub unique type Pool {
 pub fn Pool.new(capacity: Int, largest_record: RecordSize, sizes: [Int] = default_schedule) -> Pool
     fails BadCapacity | BadSchedule | RecordTooLarge {
   claim if succeeds { result.room() == capacity and not result.needs_flush() }
+  claim if succeeds {
+    result.batch().plan.sizes == sizes
+      and result.batch() == Batch { plan: result.batch().plan, capacity, largest_record }
+  }
 
   if not 0 <= capacity <= max_capacity { fail BadCapacity { capacity } }
   checked = Schedule.new(sizes)
@@ -92,14 +116,24 @@ pub fn Pool.new(capacity: Int, largest_record: RecordSize, sizes: [Int] = defaul
 
   // The padding lets a whole word be loaded at any cursor.
   memory = List.filled(capacity + word_size - 1, u8(0))
-  Pool { schedule: checked, capacity, reserve: Int(needed), memory }
+  Pool {
+    schedule: checked,
+    capacity,
+    reserve: Int(needed),
+    layout: proof_only(layout.empty(Batch { plan: checked, capacity, largest_record }, memory)),
+    memory,
+  }
 }
 
 pub fn Pool.room(self) -> Int { @capacity - @used }
 
 // Ask this between records. If it's false, the next record is sure to fit, unless it's larger than
 // the one given to `new`. If it's true, read the streams out and call `release`.
-pub fn Pool.needs_flush(self) -> Bool { @room() < @reserve }
+pub fn Pool.needs_flush(self) -> Bool {
+  claim result == @batch().needs_flush()
+
+  @room() < @reserve
+}
 
 // How many opens, and appends of up to `max_size` bytes, are sure to bring no request for a flush.
 internal fn Pool.steps_before_flush(self, max_size: u8) -> Size {
@@ -108,6 +142,12 @@ internal fn Pool.steps_before_flush(self, max_size: u8) -> Size {
 
 // Starts an empty stream.
 pub fn Pool.open(edit self) -> Stream fails Full {
+  spec wanted = (old self).batch().opened()
+  claim fails == not wanted.fits()
+  claim if succeeds {
+    @batch() == wanted and result == @stream(@stream_count() - 1)
+  }
+
   claim if fails { identical(self, old self) }
 
   size = @schedule.sizes[0]
@@ -118,6 +158,7 @@ pub fn Pool.open(edit self) -> Stream fails Full {
   @memory[start + size - 1] = marker_for(0)
   @cursors.push(u32(start))
   @used += size + cursor_size
+  @layout = proof_only(@layout.opened(@memory))
   Stream { serial: @first_serial + number }
 }
 
@@ -143,6 +184,9 @@ internal inline fn Pool.number_of(self, stream: Stream) -> Int {
 // proportion to `used`.
 pub fn Pool.release(edit self) {
   claim @room() == @capacity and @stream_count() == 0
+  claim @batch() == (old self).batch().released()
+  claim every byte in @memory { byte == 0 }
+  claim every stream: Stream { not ((old self).has(stream) and @has(stream)) }
 
   @memory[..@next_slice].fill(0)
   @memory[@capacity - @cursors.size * @schedule.sizes[0]..].fill(0)
@@ -150,6 +194,7 @@ pub fn Pool.release(edit self) {
   @cursors.clear()
   @next_slice = 0
   @used = 0
+  @layout = proof_only(layout.empty(@layout.batch.released(), @memory))
 }
 
 // Says that a stream will be appended to soon, and changes no result. With many streams, most of an
@@ -167,6 +212,11 @@ internal inline fn Pool.prefetch_tail(self, number: Int) {
 }
 
 pub inline fn Pool.append_byte(edit self, stream: Stream, byte: u8) fails Full {
+  require @has(stream), "the stream has been released, or is another pool's"
+
+  spec wanted = (old self).with_bytes(stream, [byte])
+  claim fails == not wanted.fits()
+  claim if succeeds { @batch() == wanted }
   claim if fails { identical(self, old self) }
   claim never allocates
 
@@ -175,6 +225,11 @@ pub inline fn Pool.append_byte(edit self, stream: Stream, byte: u8) fails Full {
 
 // Appends all of the bytes, or fails and appends none.
 pub inline fn Pool.append(edit self, stream: Stream, bytes: [u8]) fails Full {
+  require @has(stream), "the stream has been released, or is another pool's"
+
+  spec wanted = (old self).with_bytes(stream, bytes)
+  claim fails == not wanted.fits()
+  claim if succeeds { @batch() == wanted }
   claim if fails { identical(self, old self) }
   claim never allocates
 
@@ -183,117 +238,265 @@ pub inline fn Pool.append(edit self, stream: Stream, bytes: [u8]) fails Full {
 
 // Appends a number as a LEB128 varint of 1 to 10 bytes, which std's `leb128.read` decodes.
 pub inline fn Pool.append_varint(edit self, stream: Stream, n: u64) fails Full {
+  require @has(stream), "the stream has been released, or is another pool's"
+
+  spec wanted = (old self).with_bytes(stream, leb128.encoding(n))
+  claim fails == not wanted.fits()
+  claim if succeeds { @batch() == wanted }
   claim if fails { identical(self, old self) }
   claim never allocates
 
   @put_varint(@number_of(stream), n)
 }
 
+// What an append does: all of its bytes go in if they fit, and otherwise nothing changes.
+internal spec fn is_append(
+  before: Pool,
+  after: Pool,
+  number: Int,
+  bytes: [u8],
+  has_succeeded: Bool,
+) -> Bool {
+  require before.batch().has(number)
+
+  wanted = before.batch().appended(number, bytes)
+  has_succeeded == wanted.fits()
+    and if has_succeeded { after.batch() == wanted } else { identical(after, before) }
+}
+
 // These three are the appends, for a stream that's named by its number.
 internal inline fn Pool.put_byte(edit self, number: Int, byte: u8) fails Full {
+  require 0 <= number < @cursors.size
+
+  claim is_append(old self, self, number, [byte], succeeds)
+
+  proof @layout.tail(number)
+  proof @layout.cost_of_append(number, [byte])
   var at = Int(@cursors[number])
   if @memory[at] != 0 {
-    if @schedule.sizes[@level_after(at)] > @room() { fail Full {} }
-    at = @link_new_slice(at)
+    level = level_after(@schedule, @memory[at])
+    size = @schedule.sizes[level]
+    if size > @room() { fail Full {} }
+    @used += size
+    at = link_new_slice(edit @memory, edit @next_slice, at, level, size)
+    @layout = proof_only(@layout.linked(number, @memory))
   }
 
   @memory[at] = byte
   @cursors[number] = u32(at + 1)
+  @layout = proof_only(@layout.written(number, [byte], @memory))
 }
 
 internal inline fn Pool.put_bytes(edit self, number: Int, bytes: [u8]) fails Full {
+  require 0 <= number < @cursors.size
+
+  claim is_append(old self, self, number, bytes, succeeds)
+
   if bytes.size > word_size { return @append_run(number, bytes) }
-  @append_word(number, bytes.load_le64_padded(), bytes.size)
+  word = bytes.load_le64_padded()
+  prove bytes_of(word, bytes.size) == bytes
+  @append_word(number, word, bytes.size)
 }
 
 internal inline fn Pool.put_varint(edit self, number: Int, n: u64) fails Full {
+  require 0 <= number < @cursors.size
+
+  claim is_append(old self, self, number, leb128.encoding(n), succeeds)
+
   if n >= varint.word_limit { return @append_varint_as_run(number, n) }
   (word, size) = varint.to_word(n)
+  prove bytes_of(word, size) == leb128.encoding(n)
   @append_word(number, word, size)
 }
 
 fn Pool.append_varint_as_run(edit self, number: Int, n: u64) fails Full {
+  proved require @batch().has(number)
+
+  claim is_append(old self, self, number, leb128.encoding(n), succeeds)
+
   (bytes, size) = varint.to_bytes(n)
   @append_run(number, bytes[..size])
 }
 
 // Appends the low `count` bytes of a word whose other bytes are zero. One load tests them all for
-// the marker, and one store writes them. Bytes beyond them may be another stream's, and are stored
-// back as they were.
+// the marker, and one store writes them.
 inline fn Pool.append_word(edit self, number: Int, word: u64, count: Int) fails Full {
+  proved require @batch().has(number)
+  proved require has_only(word, count)
+
+  claim is_append(old self, self, number, bytes_of(word, count), succeeds)
+
+  proof @layout.tail(number)
+  proof @layout.cost_of_append(number, bytes_of(word, count))
   at = Int(@cursors[number])
   ahead = @memory.load_le64(at)
+  proof loaded_word_has_bytes(@memory, at)
+  proof words.masked(ahead, count)
   if (ahead & low_bytes[count]) != 0 { return @append_split_word(number, word, count) }
 
-  @memory.store_le64(at, ahead | word)
+  words.write(edit @memory, at, ahead, word, count)
   @cursors[number] = u32(at + count)
+  @layout = proof_only(@layout.written(number, bytes_of(word, count), @memory))
 }
 
 // Appends a word that meets its slice's marker, with a store on each side of the link.
 fn Pool.append_split_word(edit self, number: Int, word: u64, count: Int) fails Full {
+  proved require @batch().has(number)
+  proved require has_only(word, count)
+  proved require @cursors[number] + count > @layout.marker(number)
+
+  claim is_append(old self, self, number, bytes_of(word, count), succeeds)
+
+  spec bytes = bytes_of(word, count)
+  spec before = @batch()
+  proof @layout.tail(number)
+  proof @layout.cost_of_append(number, bytes)
   at = Int(@cursors[number])
   ahead = @memory.load_le64(at)
   free = ahead.trailing_zeros() / 8
-  size = @schedule.sizes[@level_after(at + free)]
-  if size < link_size + word_size { return @append_run(number, word.le_bytes()[..count]) }
-  if size > @room() { fail Full {} }
+  proof loaded_word_has_bytes(@memory, at)
+  proof words.first_byte(ahead)
+  prove at + free == @layout.marker(number)
+  level = level_after(@schedule, @memory[at + free])
+  size = @schedule.sizes[level]
+  if size < link_size + word_size {
+    prove word.le_bytes()[..count] == bytes
+    return @append_run(number, word.le_bytes()[..count])
+  }
 
-  @memory.store_le64(at, ahead | (word & low_bytes[free]))
-  rest_at = @link_new_slice(at + free)
-  @memory.store_le64(rest_at, word >> (8 * free))
+  if size > @room() { fail Full {} }
+  @used += size
+
+  proof words.split(word, count, free)
+  words.write(edit @memory, at, ahead, word & low_bytes[free], free)
+  @layout = proof_only(@layout.written(number, bytes[..free], @memory))
+
+  rest_at = link_new_slice(edit @memory, edit @next_slice, at + free, level, size)
+  @layout = proof_only(@layout.linked(number, @memory))
+
+  proof @layout.tail(number)
+  proof words.zeros_load_as_zero(@memory, rest_at)
+  words.write(edit @memory, rest_at, 0, word >> (8 * free), count - free)
   @cursors[number] = u32(rest_at + count - free)
+  @layout = proof_only(@layout.written(number, bytes[free..], @memory))
+  proof before.appends_join(number, bytes, free, count)
 }
 
 fn Pool.append_run(edit self, number: Int, bytes: [u8]) fails Full {
-  claim if fails { identical(self, old self) }
+  proved require @batch().has(number)
 
+  claim if fails { identical(self, old self) }
+  claim is_append(old self, self, number, bytes, succeeds)
+
+  proof @layout.tail(number)
+  proof @layout.cost_of_append(number, bytes)
   var at = Int(@cursors[number])
   var count = count_zeros(@memory, at, bytes.size)
+  prove count == min(@layout.marker(number) - at, bytes.size)
   if count < bytes.size {
-    if @schedule.chain_size(@level_after(at + count), bytes.size - count) > @room() { fail Full {} }
+    if @schedule.chain_size(level_after(@schedule, @memory[at + count]), bytes.size - count)
+        > @room() {
+      fail Full {}
+    }
   }
 
+  spec wanted = @batch().appended(number, bytes)
+  spec before = @layout
   var rest = bytes
   while count < rest.size {
+    invariant @layout.is_partway(before, number, bytes, rest)
+    invariant @layout.memory == @memory and @layout.next_slice == @next_slice
+    invariant @layout.cursors == before.cursors.with_item_at(number, at)
+    invariant 0 <= count and min(count, rest.size) == min(@layout.marker(number) - at, rest.size)
+    invariant @used - @next_slice == old @used - old @next_slice
+    invariant @used + @layout.room_needed(number, rest.size) == wanted.used() <= @capacity
+    decreases 2 * rest.size + Int(count == 0)
+
+    proof @layout.tail(number)
     @memory[at..at + count].copy_from(rest[..count])
+    @layout = proof_only(@layout.written(number, rest[..count], @memory))
+    proof before.batch.appends_join(
+      number,
+      bytes,
+      bytes.size - rest.size,
+      bytes.size - rest.size + count,
+    )
     rest = rest[count..]
-    at = @link_new_slice(at + count)
+
+    proof @layout.tail(number)
+    level = level_after(@schedule, @memory[at + count])
+    size = @schedule.sizes[level]
+    prove level == level_at(@schedule, @layout.last(number) + 1)
+    prove wanted.used() - @used == @schedule.chain(level, rest.size)
+    prove @next_slice + size <= @layout.gap_end()
+    @used += size
+    at = link_new_slice(edit @memory, edit @next_slice, at + count, level, size)
+    @layout = proof_only(@layout.linked(number, @memory))
     count = @next_slice - 1 - at
   }
 
+  proof @layout.tail(number)
   @memory[at..at + rest.size].copy_from(rest)
   @cursors[number] = u32(at + rest.size)
+  @layout = proof_only(@layout.written(number, rest, @memory))
+  proof before.batch.appends_join(number, bytes, bytes.size - rest.size, bytes.size)
 }
 
 // Counts the zeros from `start` on, but no more than `limit`.
 fn count_zeros(memory: [u8], start: Int, limit: Int) -> Int {
+  proved require limit >= 0 and start >= 0
+  proved require any at in start..=memory.size - word_size { memory[at] != 0 }
+
+  claim 0 <= result <= limit and are_zeros(memory, start, start + result)
+  claim result == limit or (start + result < memory.size and memory[start + result] != 0)
+
   for offset in 0..limit by word_size {
+    invariant are_zeros(memory, start, start + offset)
+
     word = memory.load_le64(start + offset)
+    proof loaded_word_has_bytes(memory, start + offset)
+    proof words.first_byte(word)
     if word != 0 { return min(offset + word.trailing_zeros() / 8, limit) }
   }
 
   limit
 }
 
-// Turns a full slice's marker into a link, and returns where the stream's next byte goes. The
-// caller has checked that there's room.
-fn Pool.link_new_slice(edit self, marker_at: Int) -> Int {
-  level = @level_after(marker_at)
-  size = @schedule.sizes[level]
-  start = @next_slice
-  @next_slice += size
-  @used += size
+// Turns a full slice's marker into a link to a new slice, and returns where the stream's next byte
+// goes. The caller has counted that slice as used.
+fn link_new_slice(
+  edit memory: [u8],
+  edit next_slice: Size,
+  marker_at: Int,
+  level: Level,
+  size: SliceSize,
+) -> Int {
+  spec first = old next_slice
+  proved require moved_size <= marker_at < memory.size
+  proved require first + size <= min(memory.size, max_capacity)
+  proved require marker_at < first or first + size <= marker_at - moved_size
+  proved require memory[first + moved_size] == 0
+
+  claim next_slice == first + size and result == first + moved_size
+  claim is_linked(old memory, memory, marker_at, first, first + size, level)
+
+  start = next_slice
+  next_slice += size
 
   link_at = marker_at - moved_size
-  @memory.store_le32(start, @memory.load_le32(link_at) & 0xff_ffff)
-  @memory.store_le32(link_at, u32(start))
-  @memory[start + size - 1] = marker_for(level)
+  memory.store_le32(start, memory.load_le32(link_at) & 0xff_ffff)
+  memory.store_le32(link_at, u32(start))
+  memory[start + size - 1] = marker_for(level)
   start + moved_size
 }
 
 fn marker_for(level: Level) -> u8 { u8(level + 1) }
 
-fn Pool.level_after(self, marker_at: Int) -> Level { @schedule.next(Int(@memory[marker_at]) - 1) }
+fn level_after(plan: Schedule, marker: u8) -> Level {
+  proved require marker != 0
+
+  plan.next(Int(marker) - 1)
+}
 
 fn Pool.first_slice(self, number: Int) -> Int { @capacity - (number + 1) * @schedule.sizes[0] }
 
