@@ -24,6 +24,21 @@ pub spec fn slices_for(plan: Schedule, level: Int, length: Int) -> Int {
   size + slices_for(plan, min(level + 1, plan.sizes.size - 1), length - (size - link_size))
 }
 
+// The pieces that those slices cut the bytes into.
+pub spec fn pieces(plan: Schedule, level: Int, bytes: [u8]) -> List<List<u8>> {
+  require 0 <= level < plan.sizes.size
+  decreases bytes.size
+
+  claim result.flat_map(piece => piece) == bytes
+  claim every piece in result { piece.size > 0 }
+
+  size = plan.sizes[level]
+  if bytes.size == 0 { return [] }
+  if bytes.size < size { return [bytes] }
+  held = size - link_size
+  [bytes[..held]] + pieces(plan, min(level + 1, plan.sizes.size - 1), bytes[held..])
+}
+
 // What a stream of `length` bytes takes from its pool.
 pub spec fn footprint(plan: Schedule, length: Int) -> Int {
   cursor_size + slices_for(plan, 0, length)

@@ -13,6 +13,9 @@ pub spec data Layout {
   cursors: List<Int> = [],
 }
 
+// A stream's number, and a position in its chain.
+pub spec data Place { number: Int, i: Int }
+
 // The level and the size of a stream's slice number `i`.
 pub spec fn level_at(plan: Schedule, i: Int) -> Int { max(0, min(i, plan.sizes.size - 1)) }
 pub spec fn size_at(plan: Schedule, i: Int) -> Int { plan.sizes[level_at(plan, i)] }
@@ -208,6 +211,50 @@ proof fn skip_slices(plan: Schedule, count: Int, rest: Int) {
   if count > 0 {
     skip_slices(plan, count - 1, rest + size_at(plan, count - 1) - link_size)
   }
+}
+
+// A stream's bytes, from its slice number `i` on.
+pub spec fn Layout.bytes_from(self, number: Int, i: Int) -> List<u8> {
+  offset = offset_at(@batch.plan, i)
+  if @batch.has(number) and offset <= @batch.length(number) {
+    @batch.streams[number][offset..]
+  } else {
+    []
+  }
+}
+
+// All that a reader has to know about a slice.
+pub proof fn Layout.read_slice(self, number: Int, i: Int) {
+  require @is_sound(), @has_slice(number, i), @is_tight(number)
+
+  spec start = @chains[number][i]
+  spec size = size_at(@batch.plan, i)
+  spec rest = @bytes_from(number, i)
+  claim 0 <= start and start + size <= @batch.capacity
+  claim (start <= @cursor(number) < start + size) == (i == @last(number))
+  claim if i == @last(number) {
+    rest.size < size and @memory[start..@cursor(number)] == rest
+  } else {
+    rest.size >= size
+      and @memory[start..start + size - link_size] == rest[..size - link_size]
+      and @bytes_from(number, i + 1) == rest[size - link_size..]
+      and link_at(@memory, start + size - link_size) == @chains[number][i + 1]
+  }
+
+  @tail(number)
+  @slice(number, i)
+  @apart(number, i, number, @last(number))
+  unfold @holds(number, i)
+  if i < @last(number) { offsets_grow(@batch.plan, i + 1, @last(number)) }
+}
+
+proof fn offsets_grow(plan: Schedule, i: Int, j: Int) {
+  require i <= j
+  decreases j - i
+
+  claim offset_at(plan, i) <= offset_at(plan, j)
+
+  if i < j { offsets_grow(plan, i, j - 1) }
 }
 
 // A slice still holds its bytes after a step that leaves its memory alone.

@@ -17,8 +17,8 @@
 pub module
 
 import leb128
-import ./batch
-import ./layout { Layout, is_linked, level_at }
+import ./batch { pieces }
+import ./layout { Layout, Place, is_linked, level_at }
 import ./schedule { Level, Schedule, SliceSize, cursor_size, link_size, moved_size }
 import ./varint
 import ./words { are_zeros, bytes_of, has_only, low_bytes, word_size }
@@ -91,6 +91,13 @@ pub unique type Pool {
 
 // The pool as a plain list for each stream, which is what the claims below are about.
 pub spec fn Pool.batch(self) -> Batch { @layout.batch }
+
+// All the bytes that have been appended to a stream.
+pub spec fn Pool.bytes(self, stream: Stream) -> List<u8> {
+  require @has(stream)
+
+  @batch().streams[stream.serial - @first_serial]
+}
 
 // What the batch would be with these bytes appended, whether or not they fit.
 pub spec fn Pool.with_bytes(self, stream: Stream, bytes: [u8]) -> Batch {
@@ -502,9 +509,22 @@ fn Pool.first_slice(self, number: Int) -> Int { @capacity - (number + 1) * @sche
 
 // Yields a stream's bytes in order, a slice at a time, without copying them. No chunk is empty.
 pub fn Pool.chunks(self, stream: Stream) -> Chunks {
+  require @has(stream), "the stream has been released, or is another pool's"
+
+  claim result.unread() == @bytes(stream)
+  claim result.remaining() == pieces(@batch().plan, 0, @bytes(stream))
+
   number = @number_of(stream)
   if (number + 1) % read_group == 0 { @prefetch_group(number + 1) }
-  Chunks { pool: self, start: @first_slice(number), level: 0, cursor: @cursors[number] }
+  proof @layout.slice(number, 0)
+  proof @layout.read_slice(number, 0)
+  Chunks {
+    pool: self,
+    start: @first_slice(number),
+    level: 0,
+    cursor: @cursors[number],
+    place: proof_only(Place { number, i: 0 }),
+  }
 }
 
 // Prefetches the early slices of a group of streams, for a caller who is reading them in turn. Each
@@ -544,27 +564,62 @@ inline fn Pool.prefetch_slice(self, start: Int, level: Level) {
 
 // Returns a copy of a stream's bytes.
 pub fn Pool.read(self, stream: Stream) -> List<u8> {
+  require @has(stream), "the stream has been released, or is another pool's"
+
+  claim result == @bytes(stream)
+
   var bytes = List<u8>()
-  for chunk in @chunks(stream) { bytes.extend(chunk) }
+  for chunk in @chunks(stream) {
+    invariant bytes + _rest.unread() == @bytes(stream)
+
+    bytes.extend(chunk)
+  }
+
   bytes
 }
 
-pub type Chunks { pool: read Pool, start: Int, level: Level, cursor: Int }
+pub type Chunks {
+  pool: read Pool,
+  start: Int,  // Of the next slice. It's the cursor once they've all been read.
+  level: Level,
+  cursor: Int,
+  place: ProofOnly<Place>,
+}
+  claim @pool.layout.has_slice(@place.number, @place.i)
+    and @cursor == @pool.layout.cursor(@place.number)
+  claim @level == level_at(@pool.schedule, @place.i)
+  claim @start == @cursor or @start == @pool.layout.chains[@place.number][@place.i]
+
+// The bytes that are still to come, and the chunks that they'll come in.
+pub spec fn Chunks.unread(self) -> List<u8> {
+  if @start == @cursor { [] } else { @pool.layout.bytes_from(@place.number, @place.i) }
+}
+
+pub spec fn Chunks.remaining(self) -> List<List<u8>> { pieces(@pool.schedule, @level, @unread()) }
 
 pub Chunks is Iterator {
   fn next(edit self) -> [u8]? {
+    claim if result is some(chunk) {
+      (old self).unread() == chunk + @unread() and (old self).remaining() == [chunk] + @remaining()
+    } else {
+      (old self).unread() == [] and @unread() == []
+    }
+
     start = @start
     if start == @cursor { return none }
 
     // Slices don't overlap, so only the last one has the cursor in it.
+    proof @pool.layout.read_slice(@place.number, @place.i)
     end = start + @pool.schedule.sizes[@level]
     if start <= @cursor < end {
       @start = @cursor
       return @pool.memory[start..@cursor]
     }
 
+    proof @pool.layout.read_slice(@place.number, @place.i + 1)
     @start = @pool.memory.load_le32(end - link_size)
     @level = @pool.schedule.next(@level)
+    @place = proof_only(Place { ..@place, i: @place.i + 1 })
     @pool.prefetch_slice(@start, @level)
     @pool.memory[start..end - link_size]
   }
