@@ -24,6 +24,18 @@ pub spec fn slices_for(plan: Schedule, level: Int, length: Int) -> Int {
   size + slices_for(plan, min(level + 1, plan.sizes.size - 1), length - (size - link_size))
 }
 
+proof fn slices_grow(plan: Schedule, level: Int, length: Int, added: Int) {
+  require 0 <= level < plan.sizes.size, added >= 0
+  decreases length
+
+  claim slices_for(plan, level, length) <= slices_for(plan, level, length + added)
+
+  size = plan.sizes[level]
+  if length >= size {
+    slices_grow(plan, min(level + 1, plan.sizes.size - 1), length - (size - link_size), added)
+  }
+}
+
 // The pieces that those slices cut the bytes into.
 pub spec fn pieces(plan: Schedule, level: Int, bytes: [u8]) -> List<List<u8>> {
   require 0 <= level < plan.sizes.size
@@ -65,12 +77,13 @@ pub spec fn Batch.appended(self, number: Int, bytes: [u8]) -> Batch {
 
   spec length = @streams[number].size
   claim result.used() == @used() + footprint(@plan, length + bytes.size) - footprint(@plan, length)
+  claim result.used() >= @used() by { slices_grow(@plan, 0, length, bytes.size) }
 
   Batch { ..self, streams: @streams.with_item_at(number, @streams[number] + bytes) }
 }
 
 // Appending some bytes in two parts is the same as appending them at once.
-pub proof fn Batch.appends_join(self, number: Int, bytes: [u8], middle: Int, end: Int) {
+internal proof fn Batch.appends_join(self, number: Int, bytes: [u8], middle: Int, end: Int) {
   require @has(number), 0 <= middle <= end <= bytes.size
 
   claim @appended(number, bytes[..middle]).appended(number, bytes[middle..end])
@@ -79,6 +92,45 @@ pub proof fn Batch.appends_join(self, number: Int, bytes: [u8], middle: Int, end
 
 pub spec fn Batch.released(self) -> Batch {
   Batch { ..self, first_serial: @first_serial + @streams.size, streams: [] }
+}
+
+// An append names its stream by number.
+pub spec type Step = open | append(Int, List<u8>)
+
+internal spec fn Batch.allows(self, step: Step) -> Bool {
+  match step {
+    :open => true
+    :append(number, _) => @has(number)
+  }
+}
+
+// What the batch would be after a step, whether or not that fits.
+internal spec fn Batch.with_step(self, step: Step) -> Batch {
+  match step {
+    :open => @opened()
+    :append(number, bytes) => if @has(number) { @appended(number, bytes) } else { self }
+  }
+}
+
+internal spec fn Batch.with_steps(self, steps: [Step]) -> Batch {
+  decreases steps.size
+
+  claim result == Batch { ..self, streams: result.streams }
+  claim result.streams.size >= @streams.size and result.used() >= @used()
+
+  last = steps.last() else return self
+  @with_steps(steps[..steps.size - 1]).with_step(last)
+}
+
+// If some steps fit, so do the first few of them.
+internal proof fn Batch.first_steps(self, steps: [Step], count: Int) {
+  require 0 <= count < steps.size
+  decreases steps.size
+
+  spec next = @with_steps(steps[..count]).with_step(steps[count])
+  claim @with_steps(steps[..count + 1]) == next and next.used() <= @with_steps(steps).used()
+
+  if count + 1 < steps.size { @first_steps(steps[..steps.size - 1], count) }
 }
 
 // Whether `later` is this batch and one record that's within the limits. The record is measured by
@@ -93,14 +145,14 @@ pub spec fn Batch.permits(self, later: Batch) -> Bool {
       <= @largest_record.bytes
 }
 
-pub spec fn Batch.length(self, number: Int) -> Int {
+internal spec fn Batch.length(self, number: Int) -> Int {
   if @has(number) { @streams[number].size } else { 0 }
 }
 
-pub spec fn Batch.added(self, later: Batch, number: Int) -> Int {
+internal spec fn Batch.added(self, later: Batch, number: Int) -> Int {
   later.length(number) - @length(number)
 }
 
-pub spec fn Batch.is_touched(self, later: Batch, number: Int) -> Bool {
+internal spec fn Batch.is_touched(self, later: Batch, number: Int) -> Bool {
   not @has(number) or @added(later, number) != 0
 }
