@@ -64,6 +64,11 @@ pub spec fn Batch.needs_flush(self) -> Bool {
   @capacity - @used() < @plan.reserve_for(@largest_record)
 }
 
+// Whether there's room for this many steps besides the reserve.
+internal spec fn Batch.has_steps_left(self, count: Int, max_size: u8) -> Bool {
+  @used() + count * @plan.step_size(max_size) <= @capacity - @plan.reserve_for(@largest_record)
+}
+
 pub spec fn Batch.has(self, number: Int) -> Bool { 0 <= number < @streams.size }
 
 pub spec fn Batch.opened(self) -> Batch {
@@ -131,6 +136,17 @@ internal proof fn Batch.first_steps(self, steps: [Step], count: Int) {
   claim @with_steps(steps[..count + 1]) == next and next.used() <= @with_steps(steps).used()
 
   if count + 1 < steps.size { @first_steps(steps[..steps.size - 1], count) }
+}
+
+// It makes no difference whether a stream is opened before or after appends to the others.
+internal proof fn Batch.open_first(self, steps: [Step]) {
+  require every step in steps { step is not :open and @allows(step) }
+  decreases steps.size
+
+  claim @with_steps(steps).streams.size == @streams.size
+  claim @opened().with_steps(steps) == @with_steps(steps).opened()
+
+  if steps.size > 0 { @open_first(steps[..steps.size - 1]) }
 }
 
 // Whether `later` is this batch and one record that's within the limits. The record is measured by

@@ -15,6 +15,22 @@ pub proof fn permitted_record_fits(batch: Batch, later: Batch) {
   )
 }
 
+// An append takes no more room than the steps that its bytes could be cut into.
+pub proof fn bound_on_append(plan: Schedule, length: Int, added: Int, steps: Int, max_size: u8) {
+  require steps >= 0, 0 <= added <= steps * max_size
+  decreases steps
+
+  claim footprint(plan, length + added) - footprint(plan, length)
+    <= steps * plan.step_size(max_size)
+
+  if steps > 0 {
+    first = min(added, max_size)
+    record = RecordSize { streams: 1, bytes: max_size }
+    reserve_covers_any_record(plan, record, [growth_of(plan, 0, length, first)])
+    bound_on_append(plan, length + first, added - first, steps - 1, max_size)
+  }
+}
+
 // What a record adds to each stream that it touches, among the first `count`.
 spec fn growths_of(batch: Batch, later: Batch, count: Int) -> List<Growth> {
   require 0 <= count <= later.streams.size

@@ -101,7 +101,15 @@ pub fn Schedule.reserve_for(self, record: RecordSize) -> i128 {
 // `max_size` bytes to one.
 pub fn Schedule.steps_within(self, room: Size, max_size: u8) -> Size {
   claim @reserve_for(RecordSize { streams: result, bytes: result * max_size }) <= room
+  claim result * @step_size(max_size) <= room
 
   // The extra link is for what `reserve_for` rounds off.
   room / (Int(@reserve_for(RecordSize { streams: 1, bytes: max_size })) + link_size)
+}
+
+// Enough room for one such step.
+pub spec fn Schedule.step_size(self, max_size: u8) -> Int {
+  claim result >= cursor_size + @sizes[0]
+
+  @reserve_for(RecordSize { streams: 1, bytes: max_size })
 }

@@ -144,6 +144,8 @@ pub fn Pool.needs_flush(self) -> Bool {
 
 // How many opens, and appends of up to `max_size` bytes, are sure to bring no request for a flush.
 internal fn Pool.steps_before_flush(self, max_size: u8) -> Size {
+  claim result == 0 or @batch().has_steps_left(result, max_size)
+
   @schedule.steps_within(max(@room() - @reserve, 0), max_size)
 }
 

@@ -6,6 +6,9 @@
 // The queue never holds more than the pool is sure to take without asking for a flush. So a queued
 // append can't fail, and `needs_flush` has the answer that it would have without a queue. As the
 // pool fills, the queue gets shorter, and the last appends go straight to the pool.
+import leb128
+import ./batch { Batch, Step }
+import ./reserve
 import ./slices { Full, Pool, Stream }
 
 const slot_count = 4096
@@ -32,9 +35,32 @@ pub unique type Writer {
   appends: [Append; slot_count] = [Append {}; slot_count],
   runs: [u8; slot_count] = [0; slot_count],
 } where count <= limit <= slot_count
+  claim are_queued(@appends[..@count], @target.stream_count(), @limit)
+
+  // There's room for what's queued, and for a step in each free slot, without a flush.
+  claim @limit == 0 or @batch().has_steps_left(@limit - @count, slot_size)
+
+// The pool as it will be once the queued appends are made.
+pub spec fn Writer.batch(self) -> Batch {
+  @target.batch().with_steps(steps_of(@appends[..@count], @runs))
+}
+
+// Whether a stream is in the current batch.
+pub fn Writer.has(self, stream: Stream) -> Bool { @target.has(stream) }
+
+// What the batch would be with these bytes appended, whether or not they fit.
+pub spec fn Writer.with_bytes(self, stream: Stream, bytes: [u8]) -> Batch {
+  require @has(stream)
+
+  @batch().appended(@target.number_of(stream), bytes)
+}
 
 // Takes over a pool. Each of the writer's calls gives the result that the pool's would.
-pub fn Writer.new(take pool: Pool) -> Writer { Writer { target: pool } }
+pub fn Writer.new(take pool: Pool) -> Writer {
+  claim result.batch() == pool.batch()
+
+  Writer { target: pool }
+}
 
 // Lends the pool, with every append made, to read or release it. That empties the queue, so call it
 // for each batch and not for each record.
@@ -45,55 +71,97 @@ pub fn Writer.pool(edit self) -> edit Pool {
 
 // Gives the pool back, with every append made.
 pub fn Writer.into_pool(take self) -> Pool {
+  claim result.batch() == @batch()
+
   @drain()
   take @target
 }
 
-pub fn Writer.needs_flush(self) -> Bool { @target.needs_flush() }
+pub fn Writer.needs_flush(self) -> Bool {
+  claim result == @batch().needs_flush()
+
+  @target.needs_flush()
+}
 
 pub inline fn Writer.open(edit self) -> Stream fails Full {
+  spec wanted = (old self).batch().opened()
+  claim fails == not wanted.fits()
+  claim @batch() == if succeeds { wanted } else { (old self).batch() }
+  claim if succeeds { result == @target.stream(wanted.streams.size - 1) }
+
   if @count == @limit { return @directly((edit pool) => pool.open()) }
 
+  proof @target.batch().open_first(steps_of(@appends[..@count], @runs))
   @limit -= 1
   @target.open()
 }
 
 pub inline fn Writer.append_byte(edit self, stream: Stream, byte: u8) fails Full {
+  require @has(stream), "the stream has been released, or is another pool's"
+
+  spec wanted = (old self).with_bytes(stream, [byte])
+  claim fails == not wanted.fits()
+  claim @batch() == if succeeds { wanted } else { (old self).batch() }
   claim never allocates
 
   if @count == @limit {
     return @directly((edit pool) => pool.append_byte(stream, byte))
   }
 
+  proof @has_room(stream, [byte], 1)
   @push(stream, :byte(byte))
 }
 
 pub inline fn Writer.append_varint(edit self, stream: Stream, n: u64) fails Full {
+  require @has(stream), "the stream has been released, or is another pool's"
+
+  spec wanted = (old self).with_bytes(stream, leb128.encoding(n))
+  claim fails == not wanted.fits()
+  claim @batch() == if succeeds { wanted } else { (old self).batch() }
   claim never allocates
 
   if @count == @limit or n > u32.max_value() {
     return @directly((edit pool) => pool.append_varint(stream, n))
   }
 
+  prove leb128.encoding(n).size <= slot_size by { unfold leb128.encoding(n) 5 }
+  proof @has_room(stream, leb128.encoding(n), 1)
   @push(stream, :varint(u32(n)))
 }
 
 pub inline fn Writer.append(edit self, stream: Stream, bytes: [u8]) fails Full {
+  require @has(stream), "the stream has been released, or is another pool's"
+
+  spec wanted = (old self).with_bytes(stream, bytes)
+  claim fails == not wanted.fits()
+  claim @batch() == if succeeds { wanted } else { (old self).batch() }
   claim never allocates
 
   if bytes.size >= @limit - @count { return @directly((edit pool) => pool.append(stream, bytes)) }
 
+  spec steps = steps_of(@appends[..@count], @runs)
+  proof @has_room(stream, bytes, bytes.size + 1)
   start = @limit - bytes.size
   @runs[start..@limit].copy_from(bytes)
   @limit = start
+  prove steps_of(@appends[..@count], @runs) == steps
   @push(stream, :run(u16(start), u16(bytes.size)))
 }
 
 inline fn Writer.push(edit self, stream: Stream, payload: Payload) {
-  require @count < @limit
+  require @count < @limit, @has(stream)
 
+  spec bytes = payload.bytes(old @runs)
+  proved require payload.is_above(@limit)
+  proved require @with_bytes(stream, bytes).has_steps_left(@limit - @count - 1, slot_size)
+
+  claim @batch() == (old self).with_bytes(stream, bytes) and @batch().fits()
+
+  spec steps = steps_of(@appends[..@count], @runs)
   @appends[@count] = Append { number: u32(@target.number_of(stream)), payload }
   @count += 1
+  prove steps_of(@appends[..@count], @runs)
+    == steps + [:append(@target.number_of(stream), payload.bytes(@runs))]
 }
 
 // Makes a call that can't be queued, after those that were, and then starts a new queue.
@@ -106,19 +174,31 @@ fn Writer.directly<T>(edit self, call: fn(edit Pool) -> T fails Full) -> T fails
 
 // Makes the queued appends, and leaves no slots, since the pool's room is about to change.
 fn Writer.drain(edit self) {
+  claim @count == 0 and @limit == 0 and @target.batch() == (old self).batch()
+  claim @target.stream_count() == (old @target).stream_count()
+
   if @count > 0 {
-    make_appends(edit @target, @appends[..@count], @runs) catch _ {
-      panic("the pool has room for all that's queued")
-    }
+    proof @target.batch().open_first(steps_of(@appends[..@count], @runs))
+    make_appends(edit @target, @appends[..@count], @runs) catch _ { never }
   }
 
   (@count, @limit) = (0, 0)
 }
 
 simd fn make_appends(edit pool: Pool, appends: [Append], runs: [u8]) fails Full {
+  spec wanted = (old pool).batch().with_steps(steps_of(appends, runs))
+  proved require are_queued(appends, pool.stream_count(), 0) and runs.size == slot_count
+  proved require wanted.fits()
+
+  claim succeeds and pool.batch() == wanted
+
+  spec first = pool.batch()
   for append in appends { pool.prefetch_cursor(append.number) }
   for append in appends.first_items(lead) { pool.prefetch_tail(append.number) }
   for i, append in appends {
+    invariant pool.batch() == first.with_steps(steps_of(appends, runs)[..i])
+
+    proof first.first_steps(steps_of(appends, runs), i)
     if appends.get(i + lead) is some(later) { pool.prefetch_tail(later.number) }
     match append.payload {
       :byte(byte) => pool.put_byte(append.number, byte)
@@ -126,4 +206,44 @@ simd fn make_appends(edit pool: Pool, appends: [Append], runs: [u8]) fails Full 
       :run(start, size) => pool.put_bytes(append.number, runs[start..][..size])
     }
   }
+}
+
+spec fn Payload.bytes(self, runs: [u8]) -> List<u8> {
+  match self {
+    :byte(byte) => [byte]
+    :varint(n) => leb128.encoding(n)
+    :run(start, size) => if start + size <= runs.size { runs[start..start + size] } else { [] }
+  }
+}
+
+// A run's bytes are in slots that have been taken from the top, where nothing else will be put.
+spec fn Payload.is_above(self, limit: Int) -> Bool {
+  if self is :run(start, size) { limit <= start and start + size <= slot_count } else { true }
+}
+
+spec fn are_queued(appends: [Append], stream_count: Int, limit: Int) -> Bool {
+  every append in appends {
+    append.number < stream_count and append.payload.is_above(limit)
+  }
+}
+
+spec fn steps_of(appends: [Append], runs: [u8]) -> List<Step> {
+  opaque
+
+  claim result.size == appends.size
+  claim every i, append in appends {
+    result[i] == :append(append.number, append.payload.bytes(runs))
+  }
+
+  appends.map(append => Step.append(append.number, append.payload.bytes(runs)))
+}
+
+// An append that takes this many slots leaves room for the steps in the others.
+proof fn Writer.has_room(self, stream: Stream, bytes: [u8], slots: Int) {
+  require @has(stream), 0 < slots <= @limit - @count, bytes.size <= slots * slot_size
+
+  claim @with_bytes(stream, bytes).has_steps_left(@limit - @count - slots, slot_size)
+
+  length = @batch().length(@target.number_of(stream))
+  reserve.bound_on_append(@batch().plan, length, bytes.size, slots, slot_size)
 }

@@ -116,6 +116,16 @@ test "a writer sees the room that was used while its pool was lent" {
   expect writer.append_byte(stream, 0) fails Full {}
 }
 
+test "a writer has a stream until its pool is released" {
+  var writer = writer_of(10_000)
+  stream = writer.open()
+  writer.append_byte(stream, 1)
+  expect writer.has(stream)
+
+  writer.pool().release()
+  expect writer.has(writer.open()) and not writer.has(stream)
+}
+
 type Use = append_byte | append | append_varint
 
 test "a released stream is refused at once, and isn't queued" {
