@@ -2,7 +2,7 @@
 import leb128
 import ./batch { Batch, Step }
 import ./reserve
-import ./slices { Full, Pool }
+import ./slices { Full, Pool, Stream, Writer }
 
 // A call names its stream by number, so that it can name one that an earlier call opens.
 pub type Call = open | byte(Size, u8) | bytes(Size, List<u8>) | varint(Size, u64)
@@ -59,4 +59,82 @@ fn call_pool(edit pool: Pool, call: Call) fails Full {
     :bytes(number, bytes) => pool.append(pool.stream(number), bytes)
     :varint(number, n) => pool.append_varint(pool.stream(number), n)
   }
+}
+
+// A writer and a pool that start alike answer any call alike, and stay alike.
+pub fn writer_agrees(edit writer: Writer, edit pool: Pool, call: Call) -> Bool {
+  proved require writer.batch() == pool.batch() and pool.batch().allows(call.step())
+
+  claim result and writer.batch() == pool.batch()
+
+  is_same = match call {
+    :open => (some(writer.open()) catch _ { none }) == (some(pool.open()) catch _ { none })
+    :byte(number, byte) => {
+      stream = pool.stream(number)
+      succeeded(() => writer.append_byte(stream, byte))
+        == succeeded(() => pool.append_byte(stream, byte))
+    }
+    :bytes(number, bytes) => {
+      stream = pool.stream(number)
+      succeeded(() => writer.append(stream, bytes)) == succeeded(() => pool.append(stream, bytes))
+    }
+    :varint(number, n) => {
+      stream = pool.stream(number)
+      succeeded(() => writer.append_varint(stream, n))
+        == succeeded(() => pool.append_varint(stream, n))
+    }
+  }
+
+  is_same and writer.needs_flush() == pool.needs_flush()
+}
+
+inline fn succeeded(call: fn() fails Full) -> Bool {
+  call() catch _ { return false }
+  true
+}
+
+// So do reading and releasing the pool that the writer lends.
+pub fn lent_pool_agrees(edit writer: Writer, edit pool: Pool, stream: Stream) -> Bool {
+  require pool.has(stream)
+  proved require writer.batch() == pool.batch()
+
+  claim result and writer.batch() == pool.batch()
+
+  is_same = writer.pool().read(stream) == pool.read(stream) and writer.pool().used == pool.used
+  writer.pool().release()
+  pool.release()
+  is_same
+}
+
+// The rest are about the harm that must never happen. They use only what a caller can see, so they
+// don't depend on the plain version being right.
+
+// An append loses none of a stream's bytes, and changes no other stream's, even if it fails.
+pub fn append_harms_nothing(
+  edit pool: Pool,
+  stream: Stream,
+  other: Stream,
+  bytes: [u8],
+) -> ProofOnly<Bool> {
+  require pool.has(stream), pool.has(other), other != stream
+
+  claim result
+
+  (before, other_before) = (pool.read(stream), pool.read(other))
+  has_fit = succeeded(() => pool.append(stream, bytes))
+  (after, other_after) = (pool.read(stream), pool.read(other))
+  proof_only(
+    after == (if has_fit { before + bytes } else { before }) and other_after == other_before
+  )
+}
+
+// A stream that's opened after a release has no old bytes, and isn't taken for an old stream.
+pub fn release_leaves_nothing(edit pool: Pool, released: Stream) -> Bool fails Full {
+  require pool.has(released)
+
+  claim if succeeds { result }
+
+  pool.release()
+  stream = pool.open()
+  pool.read(stream).is_empty() and stream != released and not pool.has(released)
 }
