@@ -248,6 +248,40 @@ pub proof fn Layout.read_slice(self, number: Int, i: Int) {
   if i < @last(number) { offsets_grow(@batch.plan, i + 1, @last(number)) }
 }
 
+// Whether some stream has this cursor, and its slice number `i` starts here.
+pub spec fn Layout.is_in_chain(self, start: Int, cursor: Int, i: Int) -> Bool {
+  opaque
+
+  any number in 0..@chains.size {
+    @has_slice(number, i) and @chains[number][i] == start and @cursor(number) == cursor
+  }
+}
+
+pub proof fn Layout.start_walk(self, number: Int) {
+  require @is_sound(), @batch.has(number)
+
+  claim 0 <= @home(number) < @batch.capacity and @is_in_chain(@home(number), @cursor(number), 0)
+
+  @slice(number, 0)
+  unfold @is_in_chain(@home(number), @cursor(number), 0)
+}
+
+// A slice that doesn't have its stream's cursor in it has a link to the next one.
+pub proof fn Layout.walk_on(self, start: Int, cursor: Int, i: Int) {
+  require @is_sound(), @is_in_chain(start, cursor, i)
+  require every number in 0..@chains.size { @is_tight(number) }
+
+  spec end = start + size_at(@batch.plan, i)
+  claim 0 <= start and end <= @batch.capacity
+  claim start <= cursor < end or @is_in_chain(link_at(@memory, end - link_size), cursor, i + 1)
+
+  unfold @is_in_chain(start, cursor, i)
+  found = range_list(0, @chains.size).first_where(
+    number => @has_slice(number, i) and @chains[number][i] == start and @cursor(number) == cursor
+  )
+  if found is some(number) { @read_slice(number, i) }
+}
+
 proof fn offsets_grow(plan: Schedule, i: Int, j: Int) {
   require i <= j
   decreases j - i

@@ -63,6 +63,8 @@ pub fn Schedule.chain_size(self, level: Level, count: Size) -> Int {
 
   var total = 0, current = level, left = count
   loop {
+    invariant 0 <= left <= count and 0 <= total <= (link_size + 1) * (count - left)
+
     size = @sizes[current]
     total += size
     if left <= size - link_size { return total }

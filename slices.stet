@@ -16,6 +16,8 @@
 
 pub module
 
+must only panic explicitly
+
 import leb128
 import ./batch { pieces }
 import ./layout { Layout, Place, is_linked, level_at }
@@ -28,6 +30,9 @@ pub const default_schedule: [Int; _] = [8, 16, 32, 64, 128, 256, 512, 1024]
 pub const max_capacity = schedule.max_capacity
 
 const line_size = 64
+
+// At a billion opens a second, a pool would take two years to get here.
+const max_serial = 1 << 56
 
 // Reading prefetches this many links of this many streams at a time, and this much of each slice.
 const read_depth = 7
@@ -86,7 +91,7 @@ pub unique type Pool {
   claim @layout.memory == @memory and @layout.cursors == @cursors
   claim @layout.next_slice == @next_slice
   claim @layout.batch.plan == @schedule and @layout.batch.capacity == @capacity
-  claim @layout.batch.first_serial == @first_serial
+  claim @layout.batch.first_serial == @first_serial and @first_serial + @cursors.size <= max_serial
   claim @used == @next_slice + @capacity - @layout.gap_end() + cursor_size * @cursors.size
 
 // The pool as a plain list for each stream, which is what the claims below are about.
@@ -163,6 +168,7 @@ pub fn Pool.open(edit self) -> Stream fails Full {
   if size + cursor_size > @room() { fail Full {} }
 
   number = @cursors.size
+  if @first_serial + number == max_serial { panic("the pool has opened too many streams") }
   start = @first_slice(number)
   @memory[start + size - 1] = marker_for(0)
   @cursors.push(u32(start))
@@ -209,12 +215,18 @@ pub fn Pool.release(edit self) {
 // Says that a stream will be appended to soon, and changes no result. With many streams, most of an
 // append is a wait for memory, so call this some 16 appends ahead, or for all of a record's streams
 // before you write it. A Writer does that for you, and does it better.
-pub inline fn Pool.prefetch(self, stream: Stream) { @prefetch_tail(@number_of(stream)) }
+pub inline fn Pool.prefetch(self, stream: Stream) {
+  require @has(stream), "the stream has been released, or is another pool's"
+
+  @prefetch_tail(@number_of(stream))
+}
 
 internal inline fn Pool.prefetch_cursor(self, number: Int) { @cursors.prefetch(number) }
 
 // Prefetches the word at a stream's cursor, which may lie across two cache lines.
 internal inline fn Pool.prefetch_tail(self, number: Int) {
+  require 0 <= number < @cursors.size
+
   at = Int(@cursors[number])
   @memory.prefetch(at)
   @memory.prefetch(at + word_size - 1)
@@ -507,7 +519,13 @@ fn level_after(plan: Schedule, marker: u8) -> Level {
   plan.next(Int(marker) - 1)
 }
 
-fn Pool.first_slice(self, number: Int) -> Int { @capacity - (number + 1) * @schedule.sizes[0] }
+fn Pool.first_slice(self, number: Int) -> Int {
+  proved require 0 <= number <= @cursors.size
+
+  claim result == @layout.home(number)
+
+  @capacity - (number + 1) * @schedule.sizes[0]
+}
 
 // Yields a stream's bytes in order, a slice at a time, without copying them. No chunk is empty.
 pub fn Pool.chunks(self, stream: Stream) -> Chunks {
@@ -532,20 +550,36 @@ pub fn Pool.chunks(self, stream: Stream) -> Chunks {
 // Prefetches the early slices of a group of streams, for a caller who is reading them in turn. Each
 // link in a chain is a wait for memory, and following many chains side by side overlaps the waits.
 fn Pool.prefetch_group(self, first: Size) {
+  require first <= @cursors.size
+
   cursors = @cursors[first..].first_items(read_group)
   var walks = [Walk {}; read_group], count = cursors.size, level: Level = 0
   for i, cursor in cursors {
+    invariant every walk in walks[..i] { @layout.is_in_chain(walk.start, walk.cursor, 0) }
+
+    proof @layout.start_walk(first + i)
     walks[i] = Walk { start: u32(@first_slice(first + i)), cursor }
   }
 
-  for _ in 0..read_depth {
+  for depth in 0..read_depth {
+    invariant 0 <= count <= read_group and level == level_at(@schedule, depth)
+    invariant every i in 0..count { @layout.is_in_chain(walks[i].start, walks[i].cursor, depth) }
+
     size = @schedule.sizes[level]
     level = @schedule.next(level)
 
     // Streams end at random, so the ones that go on are picked out without a branch.
     var kept = 0
     for i in 0..count {
+      invariant 0 <= kept <= i
+      invariant every k in 0..kept {
+        @layout.is_in_chain(walks[k].start, walks[k].cursor, depth + 1)
+      }
+
+      invariant every k in i..count { @layout.is_in_chain(walks[k].start, walks[k].cursor, depth) }
+
       Walk { start, cursor } = walks[i]
+      proof @layout.walk_on(start, cursor, depth)
       walks[kept] = Walk { start: @memory.load_le32(start + size - link_size), cursor }
       kept += Int((cursor < start) | (cursor >= start + size))
     }
