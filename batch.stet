@@ -149,26 +149,21 @@ internal proof fn Batch.open_first(self, steps: [Step]) {
   if steps.size > 0 { @open_first(steps[..steps.size - 1]) }
 }
 
-// Whether `later` is this batch and one record that's within the limits. The record is measured by
-// what it leaves: how many streams are new or longer, and how many more bytes there are.
-pub spec fn Batch.permits(self, later: Batch) -> Bool {
-  later == Batch { ..self, streams: later.streams }
-    and later.streams.size >= @streams.size
-    and (every number in 0..later.streams.size { @added(later, number) >= 0 })
-    and range_list(0, later.streams.size).count(number => @is_touched(later, number))
-      <= @largest_record.streams
-    and range_list(0, later.streams.size).sum(number => @added(later, number))
-      <= @largest_record.bytes
-}
-
 internal spec fn Batch.length(self, number: Int) -> Int {
   if @has(number) { @streams[number].size } else { 0 }
 }
 
-internal spec fn Batch.added(self, later: Batch, number: Int) -> Int {
-  later.length(number) - @length(number)
+// Whether some steps make a record that's within the limits: they open or append to at most that
+// many different streams, and append at most that many bytes in all.
+internal spec fn Batch.permits(self, steps: [Step]) -> Bool {
+  steps.count(step => step is :open)
+        + range_list(0, @streams.size).count(number => steps.any(step => step.appends_to(number)))
+      <= @largest_record.streams
+    and steps.sum(step => step.size()) <= @largest_record.bytes
 }
 
-internal spec fn Batch.is_touched(self, later: Batch, number: Int) -> Bool {
-  not @has(number) or @added(later, number) != 0
+pub spec fn Step.appends_to(self, number: Int) -> Bool { self is :append(to, _) and to == number }
+
+pub spec fn Step.size(self) -> Int {
+  if self is :append(_, bytes) { bytes.size } else { 0 }
 }

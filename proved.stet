@@ -1,4 +1,7 @@
 // Proves the rules that are about more than one call, on functions that make the real calls.
+
+must only panic explicitly
+
 import leb128
 import ./batch { Batch, Step }
 import ./reserve
@@ -31,13 +34,10 @@ pub fn write_record(edit pool: Pool, calls: [Call]) fails Full {
   proved require are_allowed(start, steps)
 
   claim if succeeds { pool.batch() == start.with_steps(steps) }
-  claim if not (old pool).needs_flush() and start.permits(start.with_steps(steps)) { succeeds }
+  claim if not (old pool).needs_flush() and start.permits(steps) { succeeds }
 
   spec first = pool.batch()
-  proof if first.permits(first.with_steps(steps_of(calls))) {
-    reserve.permitted_record_fits(first, first.with_steps(steps_of(calls)))
-  }
-
+  proof if first.permits(steps_of(calls)) { reserve.permitted_record_fits(first, steps_of(calls)) }
   for i, call in calls {
     invariant pool.batch() == first.with_steps(steps_of(calls)[..i])
 

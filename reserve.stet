@@ -1,18 +1,37 @@
 // Proves that the reserve covers any record within the limits.
-import ./batch { Batch, footprint, slices_for }
+import ./batch { Batch, Step, footprint, slices_for }
 import ./schedule { RecordSize, Schedule, cursor_size, link_size, moved_size }
 
-pub proof fn permitted_record_fits(batch: Batch, later: Batch) {
-  require batch.permits(later)
+pub proof fn permitted_record_fits(batch: Batch, steps: [Step]) {
+  require batch.permits(steps)
 
-  claim later.used() - batch.used() <= batch.plan.reserve_for(batch.largest_record)
-  claim if not batch.needs_flush() { later.fits() }
+  spec after = batch.with_steps(steps)
+  claim after.used() - batch.used() <= batch.plan.reserve_for(batch.largest_record)
+  claim if not batch.needs_flush() { after.fits() }
 
+  later = batch.with_steps(steps)
+  effect_of_steps(batch, steps)
   reserve_covers_any_record(
     batch.plan,
     batch.largest_record,
     growths_of(batch, later, later.streams.size),
   )
+}
+
+proof fn effect_of_steps(batch: Batch, steps: [Step]) {
+  decreases steps.size
+
+  spec later = batch.with_steps(steps)
+  claim later.streams.size == batch.streams.size + steps.count(step => step is :open)
+  claim later.streams.sum(bytes => bytes.size)
+    <= batch.streams.sum(bytes => bytes.size) + steps.sum(step => step.size())
+  claim every number in 0..batch.streams.size {
+    later.length(number) == batch.length(number)
+      or (later.length(number) > batch.length(number)
+        and steps.any(step => step.appends_to(number)))
+  }
+
+  if steps.size > 0 { effect_of_steps(batch, steps[..steps.size - 1]) }
 }
 
 // An append takes no more room than the steps that its bytes could be cut into.
@@ -34,22 +53,27 @@ pub proof fn bound_on_append(plan: Schedule, length: Int, added: Int, steps: Int
 // What a record adds to each stream that it touches, among the first `count`.
 spec fn growths_of(batch: Batch, later: Batch, count: Int) -> List<Growth> {
   require 0 <= count <= later.streams.size
-  require every number in 0..count { batch.added(later, number) >= 0 }
+  require every number in 0..count { later.length(number) >= batch.length(number) }
   decreases count
 
   spec plan = batch.plan
-  spec numbers = range_list(0, count)
+  spec old_count = min(count, batch.streams.size)
+  spec before = batch.streams[..old_count]
+  spec after = later.streams[..count]
   claim are_valid(plan, result)
-  claim result.size == numbers.count(number => batch.is_touched(later, number))
-  claim result.sum(growth => growth.count) <= numbers.sum(number => batch.added(later, number))
-  claim later.streams[..count].sum(bytes => footprint(plan, bytes.size))
-    <= batch.streams[..min(count, batch.streams.size)].sum(bytes => footprint(plan, bytes.size))
-      + cost(plan, result)
+  claim result.size
+    == count
+      - old_count
+      + range_list(0, old_count).count(number => later.length(number) != batch.length(number))
+  claim result.sum(growth => growth.count)
+    <= after.sum(bytes => bytes.size) - before.sum(bytes => bytes.size)
+  claim after.sum(bytes => footprint(plan, bytes.size))
+    <= before.sum(bytes => footprint(plan, bytes.size)) + cost(plan, result)
 
   if count == 0 { return [] }
   last = count - 1
   earlier = growths_of(batch, later, last)
-  added = batch.added(later, last)
+  added = later.length(last) - batch.length(last)
   if not batch.has(last) {
     return earlier + [Growth { level: 0, count: max(added - moved_size, 0) }]
   }

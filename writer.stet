@@ -36,6 +36,7 @@ pub unique type Writer {
   runs: [u8; slot_count] = [0; slot_count],
 } where count <= limit <= slot_count
   claim are_queued(@appends[..@count], @target.stream_count(), @limit)
+  claim @batch().streams.size == @target.stream_count()
 
   // There's room for what's queued, and for a step in each free slot, without a flush.
   claim @limit == 0 or @batch().has_steps_left(@limit - @count, slot_size)
