@@ -35,7 +35,14 @@ BadSchedule is Shown {
   }
 }
 
+pub spec fn is_schedule(sizes: [Int]) -> Bool {
+  1 <= sizes.size <= max_levels
+    and (every size in sizes { link_size < size <= max_capacity })
+    and every i in 1..sizes.size { sizes[i - 1] <= sizes[i] }
+}
+
 pub fn Schedule.new(sizes: [Int]) -> Schedule fails BadSchedule {
+  claim succeeds == is_schedule(sizes)
   claim if succeeds { result.sizes == sizes }
 
   if sizes.is_empty() { fail :empty }

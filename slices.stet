@@ -86,6 +86,9 @@ pub unique type Pool {
   claim @used == @layout.batch.used() and @used <= @capacity
   claim @reserve == @schedule.reserve_for(@layout.batch.largest_record) and @reserve <= @capacity
 
+  // A stream that's been released never comes back.
+  claim every pub method { @first_serial >= old @first_serial }
+
   // Its memory has its streams' bytes.
   claim @layout.is_sound() and every number in 0..@cursors.size { @layout.is_tight(number) }
   claim @layout.memory == @memory and @layout.cursors == @cursors
@@ -115,6 +118,10 @@ pub spec fn Pool.with_bytes(self, stream: Stream, bytes: [u8]) -> Batch {
 // stream's slices have the given sizes in turn, and then the last size repeats.
 pub fn Pool.new(capacity: Int, largest_record: RecordSize, sizes: [Int] = default_schedule) -> Pool
     fails BadCapacity | BadSchedule | RecordTooLarge {
+  claim succeeds
+    == (0 <= capacity <= max_capacity
+      and Schedule.new(sizes) returns plan
+      and plan.reserve_for(largest_record) <= capacity)
   claim if succeeds { result.room() == capacity and not result.needs_flush() }
   claim if succeeds {
     result.batch().plan.sizes == sizes
@@ -189,6 +196,12 @@ pub fn Pool.stream(self, number: Int) -> Stream {
 // Whether a stream is in the current batch. Using one that isn't is a bug, and panics.
 pub fn Pool.has(self, stream: Stream) -> Bool { 0 <= stream.serial - @first_serial < @cursors.size }
 
+pub spec fn Pool.has_released(self, stream: Stream) -> Bool {
+  claim if result { not @has(stream) }
+
+  stream.serial < @first_serial
+}
+
 internal inline fn Pool.number_of(self, stream: Stream) -> Int {
   require @has(stream), "the stream has been released, or is another pool's"
 
@@ -201,7 +214,9 @@ pub fn Pool.release(edit self) {
   claim @room() == @capacity and @stream_count() == 0
   claim @batch() == (old self).batch().released()
   claim every byte in @memory { byte == 0 }
-  claim every stream: Stream { not ((old self).has(stream) and @has(stream)) }
+  claim every stream: Stream {
+    if (old self).has(stream) { @has_released(stream) }
+  }
 
   @memory[..@next_slice].fill(0)
   @memory[@capacity - @cursors.size * @schedule.sizes[0]..].fill(0)
@@ -240,6 +255,7 @@ pub inline fn Pool.append_byte(edit self, stream: Stream, byte: u8) fails Full {
   claim if succeeds { @batch() == wanted }
   claim if fails { identical(self, old self) }
   claim never allocates
+  claim terminates
 
   @put_byte(@number_of(stream), byte)
 }
@@ -253,6 +269,7 @@ pub inline fn Pool.append(edit self, stream: Stream, bytes: [u8]) fails Full {
   claim if succeeds { @batch() == wanted }
   claim if fails { identical(self, old self) }
   claim never allocates
+  claim terminates
 
   @put_bytes(@number_of(stream), bytes)
 }
@@ -266,12 +283,13 @@ pub inline fn Pool.append_varint(edit self, stream: Stream, n: u64) fails Full {
   claim if succeeds { @batch() == wanted }
   claim if fails { identical(self, old self) }
   claim never allocates
+  claim terminates
 
   @put_varint(@number_of(stream), n)
 }
 
 // What an append does: all of its bytes go in if they fit, and otherwise nothing changes.
-internal spec fn is_append(
+spec fn is_append(
   before: Pool,
   after: Pool,
   number: Int,
@@ -603,10 +621,12 @@ pub fn Pool.read(self, stream: Stream) -> List<u8> {
   require @has(stream), "the stream has been released, or is another pool's"
 
   claim result == @bytes(stream)
+  claim terminates
 
   var bytes = List<u8>()
   for chunk in @chunks(stream) {
     invariant bytes + _rest.unread() == @bytes(stream)
+    decreases _rest.unread().size
 
     bytes.extend(chunk)
   }
@@ -636,7 +656,9 @@ pub spec fn Chunks.remaining(self) -> List<List<u8>> { pieces(@pool.schedule, @l
 pub Chunks is Iterator {
   fn next(edit self) -> [u8]? {
     claim if result is some(chunk) {
-      (old self).unread() == chunk + @unread() and (old self).remaining() == [chunk] + @remaining()
+      chunk.size > 0
+        and (old self).unread() == chunk + @unread()
+        and (old self).remaining() == [chunk] + @remaining()
     } else {
       (old self).unread() == [] and @unread() == []
     }

@@ -104,6 +104,7 @@ pub inline fn Writer.append_byte(edit self, stream: Stream, byte: u8) fails Full
   claim fails == not wanted.fits()
   claim @batch() == if succeeds { wanted } else { (old self).batch() }
   claim never allocates
+  claim terminates
 
   if @count == @limit {
     return @directly((edit pool) => pool.append_byte(stream, byte))
@@ -120,6 +121,7 @@ pub inline fn Writer.append_varint(edit self, stream: Stream, n: u64) fails Full
   claim fails == not wanted.fits()
   claim @batch() == if succeeds { wanted } else { (old self).batch() }
   claim never allocates
+  claim terminates
 
   if @count == @limit or n > u32.max_value() {
     return @directly((edit pool) => pool.append_varint(stream, n))
@@ -137,6 +139,7 @@ pub inline fn Writer.append(edit self, stream: Stream, bytes: [u8]) fails Full {
   claim fails == not wanted.fits()
   claim @batch() == if succeeds { wanted } else { (old self).batch() }
   claim never allocates
+  claim terminates
 
   if bytes.size >= @limit - @count { return @directly((edit pool) => pool.append(stream, bytes)) }
 
