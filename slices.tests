@@ -147,7 +147,7 @@ test "a release leaves the memory as it was when new" {
   }
 }
 
-type Use = append_byte | append | append_varint | read
+type Use = append_byte | append | append_varint | prefetch | chunks | read
 
 test "a released stream can't reach the one that takes its place" {
   sim.allow_panics(1)
@@ -161,8 +161,35 @@ test "a released stream can't reach the one that takes its place" {
       :append_byte => pool.append_byte(released, 1)
       :append => pool.append(released, "a")
       :append_varint => pool.append_varint(released, 1)
+      :prefetch => pool.prefetch(released)
+      :chunks => _ = pool.chunks(released)
       :read => _ = pool.read(released)
     }
+  }) fails tasks.StopReport { .. }
+}
+
+// Makes a pool that has opened all but one of the streams that it can tell apart.
+fn worn_pool() -> Pool {
+  var pool = pool_of(100)
+  pool.first_serial = max_serial - 1
+  pool
+}
+
+test "a pool can use its last serial, and then panics so that none is used twice" {
+  var pool = worn_pool()
+  stream = pool.open()
+  pool.append(stream, "last")
+  expect pool.read(stream) == "last".bytes
+
+  pool.release()
+  expect not pool.has(stream)
+
+  sim.allow_panics(1)
+  expect tasks.isolated(() => {
+    var worn = worn_pool()
+    _ = worn.open()
+    worn.release()
+    _ = worn.open()
   }) fails tasks.StopReport { .. }
 }
 
