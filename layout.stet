@@ -154,9 +154,7 @@ pub proof fn Layout.tail(self, number: Int) {
   claim @batch.streams[number].size
     == offset_at(@batch.plan, last) + @cursors[number] - @chains[number][last]
 
-  @slice(number, 0)
   @slice(number, @last(number))
-  unfold @holds(number, @last(number))
 }
 
 pub proof fn Layout.slice(self, number: Int, i: Int) {
@@ -164,8 +162,6 @@ pub proof fn Layout.slice(self, number: Int, i: Int) {
 
   claim @has_slice(number, i) and @is_placed(number, i) and @holds(number, i)
   claim @chains[number][0] == @home(number)
-
-  unfold @has_chains()
 }
 
 pub proof fn Layout.apart(self, a: Int, i: Int, b: Int, j: Int) {
@@ -174,9 +170,6 @@ pub proof fn Layout.apart(self, a: Int, i: Int, b: Int, j: Int) {
   claim (a == b and i == j)
     or @chains[a][i] + size_at(@batch.plan, i) <= @chains[b][j]
     or @chains[b][j] + size_at(@batch.plan, j) <= @chains[a][i]
-
-  unfold @has_chains()
-  unfold are_apart(@batch.plan, @chains)
 }
 
 // A stream only has a second slice once it has a byte there, besides those that were moved. That's
@@ -243,9 +236,9 @@ pub proof fn Layout.read_slice(self, number: Int, i: Int) {
 
   @tail(number)
   @slice(number, i)
+
+  // The cursor is in the last slice, which overlaps no other.
   @apart(number, i, number, @last(number))
-  unfold @holds(number, i)
-  if i < @last(number) { offsets_grow(@batch.plan, i + 1, @last(number)) }
 }
 
 // Whether some stream has this cursor, and its slice number `i` starts here.
@@ -257,15 +250,6 @@ pub spec fn Layout.is_in_chain(self, start: Int, cursor: Int, i: Int) -> Bool {
   }
 }
 
-pub proof fn Layout.start_walk(self, number: Int) {
-  require @is_sound(), @batch.has(number)
-
-  claim 0 <= @home(number) < @batch.capacity and @is_in_chain(@home(number), @cursor(number), 0)
-
-  @slice(number, 0)
-  unfold @is_in_chain(@home(number), @cursor(number), 0)
-}
-
 // A slice that doesn't have its stream's cursor in it has a link to the next one.
 pub proof fn Layout.walk_on(self, start: Int, cursor: Int, i: Int) {
   require @is_sound(), @is_in_chain(start, cursor, i)
@@ -275,20 +259,10 @@ pub proof fn Layout.walk_on(self, start: Int, cursor: Int, i: Int) {
   claim 0 <= start and end <= @batch.capacity
   claim start <= cursor < end or @is_in_chain(link_at(@memory, end - link_size), cursor, i + 1)
 
-  unfold @is_in_chain(start, cursor, i)
   found = range_list(0, @chains.size).first_where(
     number => @has_slice(number, i) and @chains[number][i] == start and @cursor(number) == cursor
   )
   if found is some(number) { @read_slice(number, i) }
-}
-
-proof fn offsets_grow(plan: Schedule, i: Int, j: Int) {
-  require i <= j
-  decreases j - i
-
-  claim offset_at(plan, i) <= offset_at(plan, j)
-
-  if i < j { offsets_grow(plan, i, j - 1) }
 }
 
 // A slice still holds its bytes after a step that leaves its memory alone.
@@ -315,9 +289,6 @@ proof fn still_holds(before: Layout, after: Layout, number: Int, i: Int) {
   }
 
   claim after.holds(number, i)
-
-  unfold before.holds(number, i)
-  unfold after.holds(number, i)
 }
 
 // A layout with no streams, in memory that's all zeros.

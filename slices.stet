@@ -333,7 +333,6 @@ internal inline fn Pool.put_bytes(edit self, number: Int, bytes: [u8]) fails Ful
 
   if bytes.size > word_size { return @append_run(number, bytes) }
   word = bytes.load_le64_padded()
-  prove bytes_of(word, bytes.size) == bytes
   @append_word(number, word, bytes.size)
 }
 
@@ -344,7 +343,6 @@ internal inline fn Pool.put_varint(edit self, number: Int, n: u64) fails Full {
 
   if n >= varint.word_limit { return @append_varint_as_run(number, n) }
   (word, size) = varint.to_word(n)
-  prove bytes_of(word, size) == leb128.encoding(n)
   @append_word(number, word, size)
 }
 
@@ -369,7 +367,6 @@ inline fn Pool.append_word(edit self, number: Int, word: u64, count: Int) fails 
   proof @layout.cost_of_append(number, bytes_of(word, count))
   at = Int(@cursors[number])
   ahead = @memory.load_le64(at)
-  proof loaded_word_has_bytes(@memory, at)
   proof words.masked(ahead, count)
   if (ahead & low_bytes[count]) != 0 { return @append_split_word(number, word, count) }
 
@@ -398,10 +395,7 @@ fn Pool.append_split_word(edit self, number: Int, word: u64, count: Int) fails F
   prove at + free == @layout.marker(number)
   level = level_after(@schedule, @memory[at + free])
   size = @schedule.sizes[level]
-  if size < link_size + word_size {
-    prove word.le_bytes()[..count] == bytes
-    return @append_run(number, word.le_bytes()[..count])
-  }
+  if size < link_size + word_size { return @append_run(number, word.le_bytes()[..count]) }
 
   if size > @room() { fail Full {} }
   @used += size
@@ -414,7 +408,6 @@ fn Pool.append_split_word(edit self, number: Int, word: u64, count: Int) fails F
   @layout = proof_only(@layout.linked(number, @memory))
 
   proof @layout.tail(number)
-  proof words.zeros_load_as_zero(@memory, rest_at)
   words.write(edit @memory, rest_at, 0, word >> (8 * free), count - free)
   @cursors[number] = u32(rest_at + count - free)
   @layout = proof_only(@layout.written(number, bytes[free..], @memory))
@@ -431,7 +424,6 @@ fn Pool.append_run(edit self, number: Int, bytes: [u8]) fails Full {
   proof @layout.cost_of_append(number, bytes)
   var at = Int(@cursors[number])
   var count = count_zeros(@memory, at, bytes.size)
-  prove count == min(@layout.marker(number) - at, bytes.size)
   if count < bytes.size {
     if @schedule.chain_size(level_after(@schedule, @memory[at + count]), bytes.size - count)
         > @room() {
@@ -554,7 +546,6 @@ pub fn Pool.chunks(self, stream: Stream) -> Chunks {
 
   number = @number_of(stream)
   if (number + 1) % read_group == 0 { @prefetch_group(number + 1) }
-  proof @layout.slice(number, 0)
   proof @layout.read_slice(number, 0)
   Chunks {
     pool: self,
@@ -573,9 +564,6 @@ fn Pool.prefetch_group(self, first: Size) {
   cursors = @cursors[first..].first_items(read_group)
   var walks = [Walk {}; read_group], count = cursors.size, level: Level = 0
   for i, cursor in cursors {
-    invariant every walk in walks[..i] { @layout.is_in_chain(walk.start, walk.cursor, 0) }
-
-    proof @layout.start_walk(first + i)
     walks[i] = Walk { start: u32(@first_slice(first + i)), cursor }
   }
 
@@ -589,6 +577,7 @@ fn Pool.prefetch_group(self, first: Size) {
     // Streams end at random, so the ones that go on are picked out without a branch.
     var kept = 0
     for i in 0..count {
+      // The walks that are kept have moved on by a slice, and those that are left haven't.
       invariant 0 <= kept <= i
       invariant every k in 0..kept {
         @layout.is_in_chain(walks[k].start, walks[k].cursor, depth + 1)

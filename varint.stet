@@ -26,7 +26,6 @@ pub inline fn to_word(n: u64) -> (u64, Int) {
   word += word & ~u64(0x7fff)
   word += word & ~u64(0x7f_ffff)
   word += word & ~u64(0x7fff_ffff)
-  prove size == short_size(n) by bits
   prove every k in 0..8 { byte_of(word | more_flags[size], k) == short_byte(n, k) } by bits
   proof short_encoding(n)
   (word | more_flags[size], size)

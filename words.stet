@@ -66,7 +66,7 @@ pub proof fn masked(word: u64, count: Int) {
     cases count
   }
 
-  claim (low == 0) == every k in 0..count { byte_of(word, k) == 0 } by { cases count }
+  claim (low == 0) == every k in 0..count { byte_of(word, k) == 0 }
 }
 
 proof fn merged(a: u64, b: u64) {
@@ -91,15 +91,7 @@ pub proof fn split(word: u64, count: Int, at: Int) {
   masked(word, at)
   prove every k in 0..word_size {
     byte_of(word >> (8 * at), k) == if k + at < word_size { byte_of(word, k + at) } else { 0 }
-  } by {
-    cases at
   }
-}
-
-pub proof fn zeros_load_as_zero(memory: [u8], at: Int) {
-  require are_zeros(memory, at, at + word_size)
-
-  claim memory.load_le64(at) == 0
 }
 
 // Counting trailing zeros finds the first byte that isn't zero.

@@ -127,7 +127,7 @@ pub inline fn Writer.append_varint(edit self, stream: Stream, n: u64) fails Full
     return @directly((edit pool) => pool.append_varint(stream, n))
   }
 
-  prove leb128.encoding(n).size <= slot_size by { unfold leb128.encoding(n) 5 }
+  prove leb128.encoding(n).size <= slot_size
   proof @has_room(stream, leb128.encoding(n), 1)
   @push(stream, :varint(u32(n)))
 }
@@ -161,11 +161,8 @@ inline fn Writer.push(edit self, stream: Stream, payload: Payload) {
 
   claim @batch() == (old self).with_bytes(stream, bytes) and @batch().fits()
 
-  spec steps = steps_of(@appends[..@count], @runs)
   @appends[@count] = Append { number: u32(@target.number_of(stream)), payload }
   @count += 1
-  prove steps_of(@appends[..@count], @runs)
-    == steps + [:append(@target.number_of(stream), payload.bytes(@runs))]
 }
 
 // Makes a call that can't be queued, after those that were, and then starts a new queue.
@@ -182,7 +179,6 @@ fn Writer.drain(edit self) {
   claim @target.stream_count() == (old @target).stream_count()
 
   if @count > 0 {
-    proof @target.batch().open_first(steps_of(@appends[..@count], @runs))
     make_appends(edit @target, @appends[..@count], @runs) catch _ { never }
   }
 
