@@ -13,6 +13,9 @@
 //
 // First slices all have one size, so they're laid out from the far end of the block, where a
 // stream's number says where it starts. Later slices are taken from the near end.
+//
+// The claims say that a pool does what a list for each stream would (batch.stet). To prove that,
+// each write to memory is followed by its step in `@layout` (layout.stet), which isn't built.
 
 pub module
 
@@ -332,8 +335,7 @@ internal inline fn Pool.put_bytes(edit self, number: Int, bytes: [u8]) fails Ful
   claim is_append(old self, self, number, bytes, succeeds)
 
   if bytes.size > word_size { return @append_run(number, bytes) }
-  word = bytes.load_le64_padded()
-  @append_word(number, word, bytes.size)
+  @append_word(number, bytes.load_le64_padded(), bytes.size)
 }
 
 internal inline fn Pool.put_varint(edit self, number: Int, n: u64) fails Full {
@@ -396,7 +398,6 @@ fn Pool.append_split_word(edit self, number: Int, word: u64, count: Int) fails F
   level = level_after(@schedule, @memory[at + free])
   size = @schedule.sizes[level]
   if size < link_size + word_size { return @append_run(number, word.le_bytes()[..count]) }
-
   if size > @room() { fail Full {} }
   @used += size
 
@@ -425,10 +426,8 @@ fn Pool.append_run(edit self, number: Int, bytes: [u8]) fails Full {
   var at = Int(@cursors[number])
   var count = count_zeros(@memory, at, bytes.size)
   if count < bytes.size {
-    if @schedule.chain_size(level_after(@schedule, @memory[at + count]), bytes.size - count)
-        > @room() {
-      fail Full {}
-    }
+    level = level_after(@schedule, @memory[at + count])
+    if @schedule.chain_size(level, bytes.size - count) > @room() { fail Full {} }
   }
 
   spec wanted = @batch().appended(number, bytes)
@@ -443,15 +442,11 @@ fn Pool.append_run(edit self, number: Int, bytes: [u8]) fails Full {
     invariant @used + @layout.room_needed(number, rest.size) == wanted.used() <= @capacity
     decreases 2 * rest.size + Int(count == 0)
 
+    spec done = bytes.size - rest.size
     proof @layout.tail(number)
     @memory[at..at + count].copy_from(rest[..count])
     @layout = proof_only(@layout.written(number, rest[..count], @memory))
-    proof before.batch.appends_join(
-      number,
-      bytes,
-      bytes.size - rest.size,
-      bytes.size - rest.size + count,
-    )
+    proof before.batch.appends_join(number, bytes, done, done + count)
     rest = rest[count..]
 
     proof @layout.tail(number)
