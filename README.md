@@ -49,7 +49,7 @@ address index. The results are the same.
 | `release()` | Ends all the streams, and keeps the memory for the next batch. |
 | `has(stream)` | Says whether a stream is in the current batch. |
 | `capacity`, `used`, `room()`, `reserve` | Count bytes. A flush is requested when the room is less than the reserve. |
-| `Writer.new(pool)` | Takes over a pool, and has its `open`, its appends and its `needs_flush`. |
+| `Writer.new(pool)` | Takes over a pool, and has its `open`, its appends, its `has` and its `needs_flush`. |
 | `writer.pool()`, `writer.into_pool()` | Make the queued appends, and lend the pool or give it back. Do that for each batch: for each record, it would lose the gain. |
 
 - A schedule has 1 to 255 sizes, each at least 5 and no smaller than the one before. The last
@@ -83,22 +83,44 @@ bench/main.stet compares direct calls with a `List<u8>` for each of a million st
 of varints take 83 MB in the pool and 114 MB in Lists, and about twice as long to read back.
 
 ## What's proved
-- By the schedule's arithmetic, the reserve covers all the slices and offsets that a record within
-  the limits can add, whatever levels its streams have reached (proved.stet). That the pool takes
-  just those slices, and asks for a flush when the reserve is reached, is only tested.
-- By the same arithmetic, the steps that a Writer is allowed to queue fit in the room that they were
-  counted from. That it keeps to that allowance is only tested.
-- A pool's `open` or append that fails leaves the pool as it was.
-- An append never allocates from the heap, whether it's a pool's or a Writer's.
-- A new pool, and one that's just been released, report all of their capacity as room.
+The claims compare a pool with a plain list for each stream (batch.stet). They cover every schedule,
+every capacity and any order of calls. proved.stet has the rules about more than one call.
+
+- **A stream reads back exactly what was appended,** by `read` or by `chunks`. An append adds its
+  bytes to the end of one stream, and changes no other. A varint's bytes are std's LEB128.
+- **Slices follow the schedule.** `used` is always just the offsets and slices that the streams'
+  lengths call for, and is within the capacity. Chunks are cut where those slices end.
+- **An `open` or an append fails only when it doesn't fit,** and then changes no stream and uses no
+  room. `Pool.new` fails only for a bad capacity or schedule, or a reserve that's over the capacity.
+- **A permitted record always fits.** If `needs_flush` is false, no call fails in a record that opens
+  or appends to no more streams, and appends no more bytes, than you declared. `needs_flush` is true
+  just when the room is less than the reserve.
+- **A release leaves nothing behind.** All the room is back, the memory is zeros, and the pool never
+  again takes a released stream for a current one.
+- **A Writer gives its pool's results:** the same streams, bytes, failures and requests for a flush,
+  at the same calls. A queued append can't fail.
+- **No offset or sum in the package goes out of range,** even in the prefetching. Most of those
+  guards are still in the built code, but they can't fail.
+- An append never allocates from the heap. Appends and `read` always end.
+
+A program that imports the package proves some of this again, which adds about ten seconds to its
+first `stet prove`.
+
+## What's checked at run time
+- Using a released stream panics, and so does `stream(number)` for a number that isn't open.
+- A pool panics if it's asked to open more than 2^56 streams in its life.
+
+Nothing checks that a stream came from the pool that it's used with. The proofs don't cover running
+out of heap in `Pool.new`, `open` or `read`.
 
 ## What's only tested
-- Streams read back exactly, slices follow the schedule, a call fails only when it doesn't fit, and
-  a release leaves nothing behind. Generated steps are compared with plain lists (tests/model.tests).
-- A caller that flushes on request never gets `Full` (tests/flush.tests).
-- A Writer gives the same bytes, failures and requests for a flush as its pool would (writer.tests).
-  Two batches of the registry are also compared with plain lists (test/registry.stet).
-- A pool of 4 GiB with a million streams is filled and checked byte for byte, twice
-  (test/full_size.stet, which needs that much memory).
+- The reserve isn't much more than the worst record needs (tests/flush.tests). The proofs would allow
+  a larger one, and so an earlier flush.
+- A Writer really does queue its appends (writer.tests). Whether prefetching helps is only measured.
+- Which failure a refused `Pool.new` gives, and its message.
+- The built code, at full size. A pool of 4 GiB with a million streams is filled and checked byte for
+  byte, twice (test/full_size.stet, which needs that much memory). Two batches of the registry go
+  through a Writer, and are compared with plain lists (test/registry.stet).
 
-Offsets, and whether a stream has been released, are checked at run time.
+Generated steps are also compared with a second plain version (tests/model.tests). It shares nothing
+with the code or the claims, so it would catch a mistake that's in both.
