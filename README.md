@@ -122,5 +122,5 @@ out of heap in `Pool.new`, `open` or `read`.
   byte, twice (test/full_size.stet, which needs that much memory). Two batches of the registry go
   through a Writer, and are compared with plain lists (test/registry.stet).
 
-Generated steps are also compared with a second plain version (tests/model.tests). It shares nothing
-with the code or the claims, so it would catch a mistake that's in both.
+Generated steps are also compared with a second plain version (tests/model.tests). It shares only
+std's LEB128 with the claims, so it can catch a mistake that's in both them and the code.
