@@ -67,6 +67,17 @@ test "the worst record needs nearly all of the reserve" {
   expect pool.reserve == 50 * (1024 + 32) + 50
 }
 
+test "writing the last size out again doesn't bring the flush forward" {
+  record = RecordSize { streams: 50, bytes: 50 }
+  expect Pool.new(1 << 20, record, List.filled(255, 8)).reserve
+    == Pool.new(1 << 20, record, [8]).reserve
+}
+
+test "a pool isn't refused over large slices that a record has no bytes for" {
+  // Ten slices of 1,024 and 990 new streams take 22,120 bytes.
+  expect not Pool.new(1 << 20, RecordSize { streams: 1000, bytes: 10 }).needs_flush()
+}
+
 type StreamLimit = u8 where 1 <= it <= 6
 
 // Writes a record of exactly the largest size, a few bytes at a time, to old and new streams.
