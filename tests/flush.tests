@@ -115,3 +115,66 @@ test "a writer that flushes on request never finds the pool full" (
     }
   }
 }
+
+// The most room that one stream can take for each number of bytes up to `max_added`, whether it's
+// new or of any length. It's measured on a real stream.
+fn worst_growths(sizes: [Int], max_added: Int) -> List<Int> {
+  var pool = Pool.new(1 << 16, RecordSize { streams: 0, bytes: 0 }, sizes)
+  stream = pool.open()
+
+  // Past this length, a stream only repeats its last size.
+  max_length = sizes.sum()
+  var used_at = List<Int>()
+  for _ in 0..=max_length + max_added {
+    used_at.push(pool.used)
+    pool.append_byte(stream, 0)
+  }
+
+  List.filled_by(max_added + 1, added => {
+    var worst = used_at[added]
+    for length in 0..=max_length {
+      worst = max(worst, used_at[length + added] - used_at[length])
+    }
+
+    worst
+  })
+}
+
+// The most room that a record can take, over every way to share its bytes among its streams.
+fn worst_record(sizes: [Int], record: RecordSize) -> Int {
+  growths = worst_growths(sizes, record.bytes)
+  var worst = List.filled(record.bytes + 1, 0)
+  for _ in 0..record.streams {
+    before = copy worst
+    for bytes in 0..=record.bytes {
+      for added in 0..=bytes {
+        worst[bytes] = max(worst[bytes], before[bytes - added] + growths[added])
+      }
+    }
+  }
+
+  worst[record.bytes]
+}
+
+type Small = u8 where it <= 40
+
+// A stretch of a schedule, which is `growth` larger than the one before and has `repeats` more
+// slices after its first.
+data Stretch { growth: Small, repeats: Small }
+type Stretches = List<Stretch> where 1 <= it.size <= 4
+
+test "the reserve covers the worst record, and is at most three times that" (
+  stretches: Stretches,
+  streams: Small,
+  bytes: Small,
+) {
+  var sizes = List<Int>(), size = 5
+  for stretch in stretches {
+    size += stretch.growth
+    sizes.grow_by(1 + stretch.repeats, size)
+  }
+
+  record = RecordSize { streams, bytes }
+  worst = worst_record(sizes, record)
+  expect worst <= Pool.new(1 << 16, record, sizes).reserve <= 3 * worst
+}
