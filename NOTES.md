@@ -19,9 +19,10 @@
    requests for a flush, at the same calls.
 
 ## Other rules
-- A pool is refused when it's made if even an empty one couldn't promise room for the largest record.
-- The reserve is a little more than the worst record needs. It allows every stream in the record a
-  slice of the largest size, so a large last size means an earlier flush.
+- A pool is refused when it's made if its capacity is less than its reserve.
+- The reserve is fixed, and is at most three times what the worst record could take in a pool of any
+  size. That record gives a slice of the largest size to each stream that it has a byte for, so a
+  large last size means an earlier flush.
 - A flush is only requested. The pool never releases or refuses anything because of it.
 - Appending no bytes succeeds, even in a full pool.
 - The capacity counts slices and cursors. The cursors are in a list beside the pool's block, and its

@@ -114,8 +114,8 @@ Nothing checks that a stream came from the pool that it's used with. The proofs 
 out of heap in `Pool.new`, `open` or `read`.
 
 ## What's only tested
-- The reserve isn't much more than the worst record needs (tests/flush.tests). The proofs would allow
-  a larger one, and so an earlier flush.
+- The reserve is at most three times what the worst record could take (tests/flush.tests). The proofs
+  would allow a larger one, and so an earlier flush or a refused pool.
 - A Writer really does queue its appends (writer.tests). Whether prefetching helps is only measured.
 - Which failure a refused `Pool.new` gives, and its message.
 - The built code, at full size. A pool of 4 GiB with a million streams is filled and checked byte for

@@ -45,7 +45,7 @@ pub proof fn bound_on_append(plan: Schedule, length: Int, added: Int, steps: Int
   if steps > 0 {
     first = min(added, max_size)
     record = RecordSize { streams: 1, bytes: max_size }
-    reserve_covers_any_record(plan, record, [growth_of(plan, 0, length, first)])
+    bound_covers_any_record(plan, record, [growth_of(plan, 0, length, first)], 0)
     bound_on_append(plan, length + first, added - first, steps - 1, max_size)
   }
 }
@@ -87,7 +87,7 @@ spec fn growth_of(plan: Schedule, level: Int, length: Int, added: Int) -> Growth
   require 0 <= level < plan.sizes.size, added >= 0
   decreases length
 
-  claim 0 <= result.level < plan.sizes.size and 0 <= result.count <= added
+  claim result.is_valid(plan) and result.count <= added
   claim slices_for(plan, level, length + added)
     <= slices_for(plan, level, length) + plan.chain(result.level, result.count)
 
@@ -97,15 +97,21 @@ spec fn growth_of(plan: Schedule, level: Int, length: Int, added: Int) -> Growth
     return growth_of(plan, next, length - (size - link_size), added)
   }
 
-  Growth { level: next, count: max(length + added - (size - 1), 0) }
+  if length + added < size { return Growth { level: 0, count: 0 } }
+  Growth { level: next, count: length + added - (size - 1) }
 }
 
 // What a record adds to one stream, beyond the slice that the stream was already in: slices from
 // `level` on, to hold `count` bytes. A stream that the record opens starts from level 0.
 pub spec data Growth { level: Int, count: Int }
 
+// It takes a byte to get a slice of a later level.
+spec fn Growth.is_valid(self, plan: Schedule) -> Bool {
+  0 <= @level < plan.sizes.size and @count >= 0 and (@count > 0 or @level == 0)
+}
+
 spec fn are_valid(plan: Schedule, growths: [Growth]) -> Bool {
-  every growth in growths { 0 <= growth.level < plan.sizes.size and growth.count >= 0 }
+  every growth in growths { growth.is_valid(plan) }
 }
 
 // This charges every stream for a cursor and at least one slice, whether or not it needs them.
@@ -120,53 +126,72 @@ pub proof fn reserve_covers_any_record(plan: Schedule, record: RecordSize, growt
 
   claim cost(plan, growths) <= plan.reserve_for(record)
 
-  bound_on_record(plan, growths)
+  prove every split in 0..plan.sizes.size {
+    cost(plan, growths) <= plan.bound_for(record, split)
+  } by {
+    bound_covers_any_record(plan, record, growths, split)
+  }
 }
 
-// How many slices of the last level a chain fills.
-spec fn repeats(plan: Schedule, level: Int, count: Int) -> Int {
+proof fn bound_covers_any_record(
+  plan: Schedule,
+  record: RecordSize,
+  growths: [Growth],
+  split: Int,
+) {
+  require growths.size <= record.streams
+  require growths.sum(growth => growth.count) <= record.bytes
+  require are_valid(plan, growths), 0 <= split < plan.sizes.size
+
+  claim cost(plan, growths) <= plan.bound_for(record, split)
+
+  bound_on_record(plan, growths, split)
+}
+
+// How many slices a chain fills at level `split` or above.
+spec fn filled(plan: Schedule, level: Int, count: Int, split: Int) -> Int {
   require 0 <= level < plan.sizes.size
   decreases count
 
   held = plan.sizes[level] - link_size
   if count <= held { return 0 }
-  if level == plan.sizes.size - 1 {
-    1 + repeats(plan, level, count - held)
-  } else {
-    repeats(plan, level + 1, count - held)
-  }
+  Int(level >= split) + filled(plan, min(level + 1, plan.sizes.size - 1), count - held, split)
 }
 
-spec fn all_repeats(plan: Schedule, growths: [Growth]) -> Int {
-  growths.sum(growth => repeats(plan, growth.level, growth.count))
+spec fn all_filled(plan: Schedule, growths: [Growth], split: Int) -> Int {
+  growths.sum(growth => filled(plan, growth.level, growth.count, split))
 }
 
-proof fn bound_on_chain(plan: Schedule, level: Int, count: Int) {
-  require 0 <= level < plan.sizes.size, count >= 0
+proof fn bound_on_chain(plan: Schedule, level: Int, count: Int, split: Int) {
+  require 0 <= level < plan.sizes.size, count >= 0, 0 <= split < plan.sizes.size
   decreases count
 
   spec last = plan.sizes.size - 1
-  claim repeats(plan, level, count) * (plan.sizes[last] - link_size) <= count
-  claim plan.chain(level, count)
-    <= plan.sizes[last] + count + link_size * (last - level + repeats(plan, level, count))
+  spec links = max(split - level, 0) + filled(plan, level, count, split)
+  claim filled(plan, level, count, split) * (plan.sizes[split] - link_size) <= count
+  claim plan.chain(level, count) <= plan.sizes[last] + count + link_size * links
 
   held = plan.sizes[level] - link_size
-  if count > held { bound_on_chain(plan, min(level + 1, last), count - held) }
+  if count > held {
+    bound_on_chain(plan, min(level + 1, last), count - held, split)
+  }
 }
 
-proof fn bound_on_record(plan: Schedule, growths: [Growth]) {
-  require are_valid(plan, growths)
+proof fn bound_on_record(plan: Schedule, growths: [Growth], split: Int) {
+  require are_valid(plan, growths), 0 <= split < plan.sizes.size
 
-  spec last = plan.sizes.size - 1
   spec bytes = growths.sum(growth => growth.count)
-  claim all_repeats(plan, growths) * (plan.sizes[last] - link_size) <= bytes
+  spec growing = growths.count(growth => growth.count > 0)
+  claim growing <= bytes
+  claim all_filled(plan, growths, split) * (plan.sizes[split] - link_size) <= bytes
   claim cost(plan, growths)
-    <= growths.size * (cursor_size + plan.sizes[last] + link_size * last)
+    <= growths.size * (cursor_size + plan.sizes[0])
+      + growing * (plan.sizes[plan.sizes.size - 1] - plan.sizes[0] + link_size * split)
       + bytes
-      + link_size * all_repeats(plan, growths)
+      + link_size * all_filled(plan, growths, split)
 
   if growths.last() is some(growth) {
-    bound_on_record(plan, growths[..growths.size - 1])
-    bound_on_chain(plan, growth.level, growth.count)
+    bound_on_record(plan, growths[..growths.size - 1], split)
+    bound_on_chain(plan, growth.level, growth.count, split)
   }
 }

@@ -20,7 +20,7 @@ pub type SliceSize = Int where link_size < it <= max_capacity
 pub type Level = Int where 0 <= it < max_levels
 
 pub type Schedule { pub readonly sizes: List<SliceSize> } where 1 <= sizes.size <= max_levels
-  claim every size in @sizes { size <= @sizes[@sizes.size - 1] }
+  claim @sizes.is_sorted()
 
 pub type BadSchedule = empty | too_many_levels | bad_size(Int) | shrinks_to(Int)
 
@@ -95,15 +95,31 @@ pub spec fn Schedule.chain(self, level: Int, count: Int) -> Int {
 pub data RecordSize { streams: Size, bytes: Size }
 
 // Returns enough room for a record, whatever state its streams are in.
-//
-// A stream's newest slice may be of the largest size, and hold just one of the record's bytes. The
-// record fills every other slice that it adds, so those cost only their bytes and their links. A
-// stream has at most one of those at each level but the last, and the bytes limit how many more.
 pub fn Schedule.reserve_for(self, record: RecordSize) -> i128 {
-  last = @sizes.size - 1
-  per_stream = cursor_size + @sizes[last] + link_size * last
-  for_bytes = record.bytes + link_size * (record.bytes / (@sizes[last] - link_size))
-  i128(record.streams) * per_stream + for_bytes
+  claim any split in 0..@sizes.size { result == @bound_for(record, split) }
+  claim 0 <= result <= @bound_for(record, 0)
+
+  var least = @bound_for(record, 0)
+  for split in 1..@sizes.size { least = min(least, @bound_for(record, split)) }
+  least
+}
+
+// Returns a bound on the room that a record takes. There's one for each level.
+//
+// A stream that the record adds no bytes to takes at most a cursor and a first slice. Any other's
+// newest slice may be of the largest size, and hold just one of the record's bytes. The record
+// fills every other slice that it adds, so those cost only their bytes and their links. A stream
+// has at most one of those at each level below `split`, and the bytes limit how many more.
+pub fn Schedule.bound_for(self, record: RecordSize, split: Level) -> i128 {
+  require split < @sizes.size
+
+  if record.streams == 0 { return 0 }
+  growing = i128(min(record.streams, record.bytes))
+  links = growing * split + record.bytes / (@sizes[split] - link_size)
+  i128(record.streams) * (cursor_size + @sizes[0])
+    + growing * (@sizes[@sizes.size - 1] - @sizes[0])
+    + record.bytes
+    + link_size * links
 }
 
 // Returns how many steps are sure to fit in `room`, if each opens a stream or appends at most
@@ -112,13 +128,18 @@ pub fn Schedule.steps_within(self, room: Size, max_size: u8) -> Size {
   claim @reserve_for(RecordSize { streams: result, bytes: result * max_size }) <= room
   claim result * @step_size(max_size) <= room
 
-  // The extra link is for what `reserve_for` rounds off.
-  room / (Int(@reserve_for(RecordSize { streams: 1, bytes: max_size })) + link_size)
+  // A Writer asks this often, so it doesn't look for the least bound. The extra link is for what
+  // `bound_for` rounds off.
+  steps = room / (Int(@bound_for(RecordSize { streams: 1, bytes: max_size }, 0)) + link_size)
+  spec held = @sizes[0] - link_size
+  prove steps * max_size / held <= steps * (Int(max_size) / held + 1)
+  prove min(steps, steps * max_size) == steps * min(1, max_size) by { cases max_size == 0 }
+  steps
 }
 
 // Enough room for one such step.
 pub spec fn Schedule.step_size(self, max_size: u8) -> Int {
   claim result >= cursor_size + @sizes[0]
 
-  @reserve_for(RecordSize { streams: 1, bytes: max_size })
+  @bound_for(RecordSize { streams: 1, bytes: max_size }, 0)
 }

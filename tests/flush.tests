@@ -7,10 +7,10 @@ const schedules: List<List<Int>> = [[5], [9], [5, 6], [5, 5, 5, 40], [5, 14, 20,
 fn zeros(count: Int) -> List<u8> { List.filled(count, u8(0)) }
 
 test "a flush is requested once less than the reserve is left, and a release ends that" {
-  // The record may need a cursor, a slice of 20, a link and its own 3 bytes.
-  var pool = Pool.new(31 + 12, RecordSize { streams: 1, bytes: 3 }, [8, 20])
+  // The record may need a cursor, a slice of 20 and its own 3 bytes.
+  var pool = Pool.new(27 + 12, RecordSize { streams: 1, bytes: 3 }, [8, 20])
   stream = pool.open()
-  expect pool.reserve == 31 and pool.room() == 31 and not pool.needs_flush()
+  expect pool.reserve == 27 and pool.room() == 27 and not pool.needs_flush()
 
   pool.append(stream, zeros(8))
   expect pool.needs_flush()
@@ -21,8 +21,8 @@ test "a flush is requested once less than the reserve is left, and a release end
 
 test "a pool is refused if it couldn't promise room for even one record" {
   record = RecordSize { streams: 1, bytes: 3 }
-  expect not Pool.new(31, record, [8, 20]).needs_flush()
-  expect Pool.new(30, record, [8, 20]) fails RecordTooLarge { needed: 31, capacity: 30 }
+  expect not Pool.new(27, record, [8, 20]).needs_flush()
+  expect Pool.new(26, record, [8, 20]) fails RecordTooLarge { needed: 27, capacity: 26 }
 
   huge = RecordSize { streams: 1 << 56, bytes: 1 << 56 }
   expect Pool.new(1 << 32, huge, [5, 1 << 32]) fails RecordTooLarge { .. }
@@ -64,7 +64,7 @@ test "the worst record needs nearly all of the reserve" {
   before = pool.used
   for stream in streams { pool.append_byte(stream, 0) }
   expect pool.used - before == 50 * 1024
-  expect pool.reserve == 50 * (1024 + 32) + 50
+  expect pool.reserve == 50 * (4 + 1024) + 50 + 12 * 4
 }
 
 test "writing the last size out again doesn't bring the flush forward" {
