@@ -168,10 +168,11 @@ test "a released stream can't reach the one that takes its place" {
   }) fails tasks.StopReport { .. }
 }
 
-// Makes a pool that has opened all but one of the streams that it can tell apart.
+// Makes a pool that has opened all but one of the streams that README.md promises. The claims say
+// nothing about a call that panics, so they'd allow any `max_serial`.
 fn worn_pool() -> Pool {
   var pool = pool_of(100)
-  pool.first_serial = max_serial - 1
+  pool.first_serial = (1 << 56) - 1
   pool
 }
 
