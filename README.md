@@ -91,7 +91,8 @@ every capacity and any order of calls. proved.stet has the rules about more than
 - **Slices follow the schedule.** `used` is always just the offsets and slices that the streams'
   lengths call for, and is within the capacity. Chunks are cut where those slices end.
 - **An `open` or an append fails only when it doesn't fit,** and then changes no stream and uses no
-  room. `Pool.new` fails only for a bad capacity or schedule, or a reserve that's over the capacity.
+  room. `Pool.new` fails only for a bad capacity or schedule, or a reserve that's over the capacity,
+  and its failure's type says which.
 - **A permitted record always fits.** If `needs_flush` is false, no call fails in a record that opens
   or appends to no more streams, and appends no more bytes, than you declared. `needs_flush` is true
   just when the room is less than the reserve.
@@ -117,7 +118,7 @@ out of heap in `Pool.new`, `open` or `read`.
 - The reserve is at most three times what the worst record could take (tests/flush.tests). The proofs
   would allow a larger one, and so an earlier flush or a refused pool.
 - A Writer really does queue its appends (writer.tests). Whether prefetching helps is only measured.
-- Which failure a refused `Pool.new` gives, and its message.
+- The details and the message in a refusal from `Pool.new`.
 - The built code, at full size. A pool of 4 GiB with a million streams is filled and checked byte for
   byte, twice (test/full_size.stet, which needs that much memory). Two batches of the registry go
   through a Writer, and are compared with plain lists (test/registry.stet).

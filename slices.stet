@@ -131,6 +131,13 @@ pub fn Pool.new(capacity: Int, largest_record: RecordSize, sizes: [Int] = defaul
       and result.batch() == Batch { plan: result.batch().plan, capacity, largest_record }
   }
 
+  // A refusal blames something that really is wrong.
+  claim if fails BadCapacity(_) { not 0 <= capacity <= max_capacity }
+  claim if fails BadSchedule(_) { not schedule.is_schedule(sizes) }
+  claim if fails RecordTooLarge(_) {
+    Schedule.new(sizes) returns plan and plan.reserve_for(largest_record) > capacity
+  }
+
   if not 0 <= capacity <= max_capacity { fail BadCapacity { capacity } }
   checked = Schedule.new(sizes)
   needed = checked.reserve_for(largest_record)
