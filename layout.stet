@@ -154,6 +154,7 @@ pub proof fn Layout.tail(self, number: Int) {
   claim @batch.streams[number].size
     == offset_at(@batch.plan, last) + @cursors[number] - @chains[number][last]
 
+  // It's what holds of any slice, said of the last one.
   @slice(number, @last(number))
 }
 

@@ -133,7 +133,6 @@ pub fn Schedule.steps_within(self, room: Size, max_size: u8) -> Size {
   steps = room / (Int(@bound_for(RecordSize { streams: 1, bytes: max_size }, 0)) + link_size)
   spec held = @sizes[0] - link_size
   prove steps * max_size / held <= steps * (Int(max_size) / held + 1)
-  prove min(steps, steps * max_size) == steps * min(1, max_size) by { cases max_size == 0 }
   steps
 }
 

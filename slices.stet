@@ -579,8 +579,9 @@ fn Pool.prefetch_group(self, first: Size) {
     // Streams end at random, so the ones that go on are picked out without a branch.
     var kept = 0
     for i in 0..count {
-      // The walks that are kept have moved on by a slice, and those that are left haven't.
       invariant 0 <= kept <= i
+
+      // The walks that are kept have moved on by a slice, and those that are left haven't.
       invariant every k in 0..kept {
         @layout.is_in_chain(walks[k].start, walks[k].cursor, depth + 1)
       }
