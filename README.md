@@ -56,8 +56,10 @@ address index. The results are the same.
   repeats. A size includes the 4 bytes of a link, and each stream takes 4 more for its offset.
 - `open` and the appends fail with `Full` if they don't fit. That can only happen if you ignore
   `needs_flush`, or write a larger record than you declared.
-- Using a stream after its release panics. Nothing ties a stream to its pool, so in another pool it
-  may name some other stream.
+- Using a stream after its release panics. Nothing ties a stream to its pool: in another pool, even
+  a new one that replaces it, you may read or append to some other stream with no warning.
+- The capacity limits a batch's slices and offsets. The offsets are in a list of their own, which a
+  release keeps, so allow memory for the capacity and 4 bytes for each stream of your largest batch.
 
 ## Speed
 bench/registry.stet indexes 20 million addresses of 5 to 12 terms, picked by Zipf's law, in a pool of
@@ -76,7 +78,11 @@ caller's own lookup of each term, so prefetch that too if you can. With few stre
 to wait for, and the queue only adds work. The peak is 145 MiB, which is the pool and the caller's
 table of terms. A Writer adds 40 KiB.
 
-Reading is quickest in the order that the streams were opened, since it prefetches those that follow.
+A varint of 2^32 or more empties a Writer's queue. If most of yours are that large, call the pool
+directly, which is then about twice as fast.
+
+Reading is quickest in the order that the streams were opened, since every 128th one prefetches those
+that follow. That takes a few microseconds each time it's read.
 
 bench/main.stet compares direct calls with a `List<u8>` for each of a million streams. With
 `prefetch`, appends take about as long as a List's, and without it up to 1.8 times as long. The 61 MB
