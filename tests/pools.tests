@@ -88,3 +88,61 @@ test "a stream stays valid as its pool goes into a writer, is lent and comes bac
   returned.append(stream, "Lane")
   expect returned.read(stream) == "MillLane".bytes and stream == returned.stream(0)
 }
+
+// Which of three pools a step is for.
+type Slot = u8 where it < 3
+
+// `replace` drops a pool for a new one, and `rewrap` moves one to a new Writer.
+type Step = open(Slot) | append(u8, u8) | release(Slot) | replace(Slot) | rewrap(Slot)
+
+// A stream that was opened at some time. It has no owner once it's released or its pool is dropped.
+data Opened { stream: Stream, owner: Slot?, bytes: List<u8> = [] }
+
+fn disown(edit history: [Opened], slot: Slot) {
+  for edit opened in history {
+    if opened.owner == slot { opened.owner = none }
+  }
+}
+
+test "of all the streams ever opened, a pool has just its own current ones" (steps: List<Step>) {
+  var writers = List.filled_by(3, _ => Writer.new(new_pool())), history = List<Opened>()
+  for step in [Step.open(0)] + steps {
+    match step {
+      :open(slot) => {
+        stream = writers[slot].open()
+        expect history.all(opened => opened.stream != stream)
+        history.push(Opened { stream, owner: slot })
+      }
+      :append(pick, byte) => {
+        edit opened = history[Int(pick) % history.size]
+        if opened.owner is some(slot) {
+          writers[slot].append_byte(opened.stream, byte)
+          opened.bytes.push(byte)
+        }
+      }
+      :release(slot) => {
+        writers[slot].pool().release()
+        disown(edit history, slot)
+      }
+      :replace(slot) => {
+        writers[slot] = Writer.new(new_pool())
+        disown(edit history, slot)
+      }
+      :rewrap(slot) => writers.insert(slot, Writer.new(writers.remove(slot).into_pool()))
+    }
+
+    for slot, writer in writers {
+      for opened in history {
+        expect writer.has(opened.stream) == (opened.owner == u8(slot))
+      }
+    }
+  }
+
+  for slot in 0..writers.size {
+    edit pool = writers[slot].pool()
+    for opened in history {
+      expect pool.has(opened.stream) == (opened.owner == u8(slot))
+      if pool.has(opened.stream) { expect pool.read(opened.stream) == opened.bytes }
+    }
+  }
+}
