@@ -1,12 +1,5 @@
 # Notes
 
-## Open questions
-- **Should a pool refuse another pool's stream?** SPEC.md doesn't speak of several pools, and today
-  it's up to the caller. Two new pools give out equal streams, so an append to the wrong pool
-  succeeds, and its bytes go to some other stream. That could happen to a program that fills one
-  pool while it writes out another. Starting each pool's serials at a random number would nearly
-  always make it a panic, but `Pool.new` would then use a port, and the package now uses none.
-
 ## Rules that must always hold
 1. A stream reads back exactly the bytes that I appended to it, in order and including zeros,
    however my writes to different streams were interleaved.
@@ -18,6 +11,10 @@
    the next one.
 6. Going through a Writer changes no result: I get the same bytes, the same failures and the same
    requests for a flush, at the same calls.
+7. If I use a stream with the wrong pool, I'm stopped at that call, before any stream is read or
+   changed. The chance that I'm not is at most one in a billion, however many streams the pool holds.
+8. When I use my streams with their own pool, no byte, chunk, count, failure or request for a flush
+   depends on chance.
 
 ## Other rules
 - A record is all that the caller writes between two checks of `needs_flush`, and the largest is

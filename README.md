@@ -4,7 +4,14 @@ that's being built. Each stream starts in a slice of a few bytes, and chains lar
 A marker at a slice's end gives its level, and becomes a link when the slice fills, so a stream's
 only state is one 32-bit offset. Streams are read back in order, and released together.
 
-Add it to your program with `stet add PATH/TO/THIS/FOLDER index/slices`.
+Add it to your program with `stet add PATH/TO/THIS/FOLDER index/slices`. `Pool.new` draws a random
+number to tell pools apart, so add this grant below the package's entry in your package.stet. It
+needs no other.
+
+```
+package index/slices sha384:…
+  may use Random
+```
 
 ```stet
 import codec
@@ -47,7 +54,7 @@ address index. The results are the same.
 | `chunks(stream)`, `read(stream)` | Give a stream's bytes, as borrowed pieces or as a copy. You can go on appending afterward. |
 | `stream_count()`, `stream(number)` | List the batch's streams in the order they were opened. |
 | `release()` | Ends all the streams, and keeps the memory for the next batch. |
-| `has(stream)` | Says whether a stream is in the current batch. |
+| `has(stream)` | Says whether a stream is in this pool's current batch. |
 | `capacity`, `used`, `room()`, `reserve` | Count bytes. A flush is requested when the room is less than the reserve. |
 | `Writer.new(pool)` | Takes over a pool, and has its `open`, its appends, its `has` and its `needs_flush`. |
 | `writer.pool()`, `writer.into_pool()` | Make the queued appends, and lend the pool or give it back. Do that for each batch: for each record, it would lose the gain. |
@@ -56,8 +63,11 @@ address index. The results are the same.
   repeats. A size includes the 4 bytes of a link, and each stream takes 4 more for its offset.
 - `open` and the appends fail with `Full` if they don't fit. That can only happen if you ignore
   `needs_flush`, or write a larger record than you declared.
-- Using a stream after its release panics. Nothing ties a stream to its pool: in another pool, even
-  a new one that replaces it, you may read or append to some other stream with no warning.
+- A `Stream` is 8 bytes, and belongs to the pool that opened it. It stays valid when that pool goes
+  into a Writer, is lent or comes back out. Using it after its release always panics.
+- Using a stream with any other pool panics too, even one that was made alike or replaces its own,
+  and streams of different pools aren't equal. That rests on chance. The chance that a pool accepts
+  any one foreign stream is at most one in a billion, however many streams it holds.
 - The capacity limits a batch's slices and offsets. The offsets are in a list of their own, which a
   release keeps, so allow memory for the capacity and 4 bytes for each stream of your largest batch.
 
@@ -104,8 +114,8 @@ every capacity and any order of calls. proved.stet has the rules about more than
   just when the room is less than the reserve.
 - **A release leaves nothing behind.** All the room is back, the memory is zeros, and the pool never
   again takes a released stream for a current one.
-- **A Writer gives its pool's results:** the same streams, bytes, failures and requests for a flush,
-  at the same calls. A queued append can't fail.
+- **A Writer gives its pool's results:** the same stream numbers, bytes, failures and requests for a
+  flush, at the same calls. A queued append can't fail.
 - **No offset or sum in the package goes out of range,** even in the prefetching. Most of those
   guards are still in the built code, but they can't fail.
 - An append never allocates from the heap. Appends and `read` always end.
@@ -114,15 +124,17 @@ A program that imports the package proves some of this again, which adds about t
 first `stet prove`.
 
 ## What's checked at run time
-- Using a released stream panics, and so does `stream(number)` for a number that isn't open.
+- Using a released stream or another pool's panics, and so does `stream(number)` for a number that
+  isn't open. A Writer checks at the call, before it queues anything.
 - A pool panics if it's asked to open more than 2^56 streams in its life.
 
-Nothing checks that a stream came from the pool that it's used with. The proofs don't cover running
-out of heap in `Pool.new`, `open` or `read`.
+The proofs don't cover running out of heap in `Pool.new`, `open` or `read`.
 
 ## What's only tested
 - The reserve is at most three times what the worst record could take (tests/flush.tests). The proofs
   would allow a larger one, and so an earlier flush or a refused pool.
+- Each call refuses another pool's stream, and pools that take turns or replace each other have only
+  their own (tests/pools.tests).
 - A Writer really does queue its appends (writer.tests). Whether prefetching helps is only measured.
 - The details and the message in a refusal from `Pool.new`.
 - The built code, at full size. A pool of 4 GiB with a million streams is filled and checked byte for

@@ -61,27 +61,33 @@ fn call_pool(edit pool: Pool, call: Call) fails Full {
   }
 }
 
-// A writer and a pool that start alike answer any call alike, and stay alike.
+// A writer and a pool that start alike answer any call alike, and stay alike. Each has streams of
+// its own, so those are compared by number.
 pub fn writer_agrees(edit writer: Writer, edit pool: Pool, call: Call) -> Bool {
   proved require writer.batch() == pool.batch() and pool.batch().allows(call.step())
 
   claim result and writer.batch() == pool.batch()
 
   is_same = match call {
-    :open => (some(writer.open()) catch _ { none }) == (some(pool.open()) catch _ { none })
+    :open => {
+      opened = some(writer.open()) catch _ { none }
+      expected = some(pool.open()) catch _ { none }
+      opened.map(stream => writer.target.number_of(stream))
+        == expected.map(stream => pool.number_of(stream))
+    }
     :byte(number, byte) => {
-      stream = pool.stream(number)
+      (stream, twin) = (writer.target.stream(number), pool.stream(number))
       succeeded(() => writer.append_byte(stream, byte))
-        == succeeded(() => pool.append_byte(stream, byte))
+        == succeeded(() => pool.append_byte(twin, byte))
     }
     :bytes(number, bytes) => {
-      stream = pool.stream(number)
-      succeeded(() => writer.append(stream, bytes)) == succeeded(() => pool.append(stream, bytes))
+      (stream, twin) = (writer.target.stream(number), pool.stream(number))
+      succeeded(() => writer.append(stream, bytes)) == succeeded(() => pool.append(twin, bytes))
     }
     :varint(number, n) => {
-      stream = pool.stream(number)
+      (stream, twin) = (writer.target.stream(number), pool.stream(number))
       succeeded(() => writer.append_varint(stream, n))
-        == succeeded(() => pool.append_varint(stream, n))
+        == succeeded(() => pool.append_varint(twin, n))
     }
   }
 
@@ -94,13 +100,14 @@ inline fn succeeded(call: fn() fails Full) -> Bool {
 }
 
 // So do reading and releasing the pool that the writer lends.
-pub fn lent_pool_agrees(edit writer: Writer, edit pool: Pool, stream: Stream) -> Bool {
-  require pool.has(stream)
+pub fn lent_pool_agrees(edit writer: Writer, edit pool: Pool, number: Size) -> Bool {
+  require number < pool.stream_count()
   proved require writer.batch() == pool.batch()
 
   claim result and writer.batch() == pool.batch()
 
-  is_same = writer.pool().read(stream) == pool.read(stream) and writer.pool().used == pool.used
+  (stream, twin) = (writer.target.stream(number), pool.stream(number))
+  is_same = writer.pool().read(stream) == pool.read(twin) and writer.pool().used == pool.used
   writer.pool().release()
   pool.release()
   is_same

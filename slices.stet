@@ -21,6 +21,7 @@ pub module
 
 must only panic explicitly
 
+import clock
 import leb128
 import ./batch { pieces }
 import ./layout { Layout, Place, is_linked, level_at }
@@ -36,6 +37,15 @@ const line_size = 64
 
 // At a billion opens a second, a pool would take two years to get here.
 const max_serial = 1 << 56
+
+// A pool's ids count up from a random origin, which is one of this many. A batch has fewer than
+// 2^29 streams, so fewer than one origin in 2^33 would give it any one id from another pool.
+const origin_count = 1 << 62
+
+type Origin = Int where 0 <= it < origin_count
+
+// The range leaves values to spare, so that a `Stream?` is 8 bytes too.
+type Id = Int where 0 <= it < origin_count + max_serial
 
 // Reading prefetches this many links of this many streams at a time, and this much of each slice.
 const read_depth = 7
@@ -67,9 +77,10 @@ Full is Shown {
   fn text(self) -> Text { "the pool is full" }
 }
 
-// Names a stream in the pool that opened it, until that pool is released. Serials go on counting
-// from one batch to the next, so a released stream is never taken for a new one.
-pub type Stream { serial: Size }
+// Names a stream in the pool that opened it, until that pool is released. Its id is the pool's
+// origin plus a serial. Serials go on counting from one batch to the next, so a released stream is
+// never taken for a new one.
+pub type Stream { id: Id }
 
 Stream is Equal
 
@@ -80,7 +91,8 @@ pub unique type Pool {
   pub readonly reserve: Size,  // Enough room for the largest record.
   memory: List<u8>,
   cursors: List<u32> = [],  // Where each stream's next byte goes.
-  first_serial: Size = 0,
+  internal readonly origin: Origin,
+  first_id: Id,  // Of the current batch.
   next_slice: Size = 0,
   pub readonly used: Size = 0,  // The bytes in all the slices and cursors.
   layout: ProofOnly<Layout>,
@@ -90,14 +102,15 @@ pub unique type Pool {
   claim @reserve == @schedule.reserve_for(@layout.batch.largest_record) and @reserve <= @capacity
 
   // A stream that's been released never comes back.
-  claim every pub method { @first_serial >= old @first_serial }
+  claim every pub method { @origin == old @origin and @first_id >= old @first_id }
 
   // Its memory has its streams' bytes.
   claim @layout.is_sound() and every number in 0..@cursors.size { @layout.is_tight(number) }
   claim @layout.memory == @memory and @layout.cursors == @cursors
   claim @layout.next_slice == @next_slice
   claim @layout.batch.plan == @schedule and @layout.batch.capacity == @capacity
-  claim @layout.batch.first_serial == @first_serial and @first_serial + @cursors.size <= max_serial
+  claim @first_id == @origin + @layout.batch.first_serial
+  claim 0 <= @layout.batch.first_serial <= max_serial - @cursors.size
   claim @used == @next_slice + @capacity - @layout.gap_end() + cursor_size * @cursors.size
 
 // The pool as a plain list for each stream, which is what the claims below are about.
@@ -107,20 +120,20 @@ pub spec fn Pool.batch(self) -> Batch { @layout.batch }
 pub spec fn Pool.bytes(self, stream: Stream) -> List<u8> {
   require @has(stream)
 
-  @batch().streams[stream.serial - @first_serial]
+  @batch().streams[stream.id - @first_id]
 }
 
 // What the batch would be with these bytes appended, whether or not they fit.
 pub spec fn Pool.with_bytes(self, stream: Stream, bytes: [u8]) -> Batch {
   require @has(stream)
 
-  @batch().appended(stream.serial - @first_serial, bytes)
+  @batch().appended(stream.id - @first_id, bytes)
 }
 
 // Makes a pool of `capacity` bytes, which asks for a flush while `largest_record` still fits. Each
 // stream's slices have the given sizes in turn, and then the last size repeats.
 pub fn Pool.new(capacity: Int, largest_record: RecordSize, sizes: [Int] = default_schedule) -> Pool
-    fails BadCapacity | BadSchedule | RecordTooLarge {
+    fails BadCapacity | BadSchedule | RecordTooLarge uses Random {
   claim succeeds
     == (0 <= capacity <= max_capacity
       and Schedule.new(sizes) returns plan
@@ -145,10 +158,13 @@ pub fn Pool.new(capacity: Int, largest_record: RecordSize, sizes: [Int] = defaul
 
   // The padding lets a whole word be loaded at any cursor.
   memory = List.filled(capacity + word_size - 1, u8(0))
+  origin = clock.random_id(origin_count)
   Pool {
     schedule: checked,
     capacity,
     reserve: Int(needed),
+    origin,
+    first_id: origin,
     layout: proof_only(layout.empty(Batch { plan: checked, capacity, largest_record }, memory)),
     memory,
   }
@@ -185,13 +201,13 @@ pub fn Pool.open(edit self) -> Stream fails Full {
   if size + cursor_size > @room() { fail Full {} }
 
   number = @cursors.size
-  if @first_serial + number == max_serial { panic("the pool has opened too many streams") }
+  if @first_id + number == @origin + max_serial { panic("the pool has opened too many streams") }
   start = @first_slice(number)
   @memory[start + size - 1] = marker_for(0)
   @cursors.push(u32(start))
   @used += size + cursor_size
   @layout = proof_only(@layout.opened(@memory))
-  Stream { serial: @first_serial + number }
+  Stream { id: @first_id + number }
 }
 
 pub fn Pool.stream_count(self) -> Size { @cursors.size }
@@ -200,22 +216,22 @@ pub fn Pool.stream_count(self) -> Size { @cursors.size }
 pub fn Pool.stream(self, number: Int) -> Stream {
   require 0 <= number < @stream_count()
 
-  Stream { serial: @first_serial + number }
+  Stream { id: @first_id + number }
 }
 
-// Whether a stream is in the current batch. Using one that isn't is a bug, and panics.
-pub fn Pool.has(self, stream: Stream) -> Bool { 0 <= stream.serial - @first_serial < @cursors.size }
+// Whether a stream is in this pool's current batch. Using one that isn't is a bug, and panics.
+pub fn Pool.has(self, stream: Stream) -> Bool { 0 <= stream.id - @first_id < @cursors.size }
 
 pub spec fn Pool.has_released(self, stream: Stream) -> Bool {
   claim if result { not @has(stream) }
 
-  stream.serial < @first_serial
+  @origin <= stream.id < @first_id
 }
 
 internal inline fn Pool.number_of(self, stream: Stream) -> Int {
   require @has(stream), "the stream has been released, or is another pool's"
 
-  stream.serial - @first_serial
+  stream.id - @first_id
 }
 
 // Ends all the streams at once, and keeps their memory for the next batch. It takes time in
@@ -230,7 +246,7 @@ pub fn Pool.release(edit self) {
 
   @memory[..@next_slice].fill(0)
   @memory[@capacity - @cursors.size * @schedule.sizes[0]..].fill(0)
-  @first_serial += @cursors.size
+  @first_id += @cursors.size
   @cursors.clear()
   @next_slice = 0
   @used = 0

@@ -170,14 +170,15 @@ test "a released stream can't reach the one that takes its place" {
 
 // Makes a pool that has opened all but one of the streams that README.md promises. The claims say
 // nothing about a call that panics, so they'd allow any `max_serial`.
-fn worn_pool() -> Pool {
+fn worn_pool(origin: Origin) -> Pool {
   var pool = pool_of(100)
-  pool.first_serial = (1 << 56) - 1
+  (pool.origin, pool.first_id) = (origin, origin + (1 << 56) - 1)
   pool
 }
 
 test "a pool can use its last serial, and then panics so that none is used twice" {
-  var pool = worn_pool()
+  origin = each(0, 1, origin_count - 1)
+  var pool = worn_pool(origin)
   stream = pool.open()
   pool.append(stream, "last")
   expect pool.read(stream) == "last".bytes
@@ -187,7 +188,7 @@ test "a pool can use its last serial, and then panics so that none is used twice
 
   sim.allow_panics(1)
   expect tasks.isolated(() => {
-    var worn = worn_pool()
+    var worn = worn_pool(origin)
     _ = worn.open()
     worn.release()
     _ = worn.open()

@@ -29,7 +29,7 @@ data Append { number: u32 = 0, payload: Payload = :byte(0) }
 // Appends take slots from the bottom. Opens and the bytes of runs take them from the top, by
 // lowering `limit`.
 pub unique type Writer {
-  target: Pool,
+  internal readonly target: Pool,
   count: Size = 0,
   limit: Size = 0,
   appends: [Append; slot_count] = [Append {}; slot_count],
@@ -41,12 +41,15 @@ pub unique type Writer {
   // There's room for what's queued, and for a step in each free slot, without a flush.
   claim @limit == 0 or @batch().has_steps_left(@limit - @count, slot_size)
 
+  // It keeps its pool's streams, unless it lends that pool to a caller who replaces it.
+  claim every pub method except [pool] { @target.origin == (old @target).origin }
+
 // The pool as it will be once the queued appends are made.
 pub spec fn Writer.batch(self) -> Batch {
   @target.batch().with_steps(steps_of(@appends[..@count], @runs))
 }
 
-// Whether a stream is in the current batch.
+// Whether a stream is in its pool's current batch.
 pub fn Writer.has(self, stream: Stream) -> Bool { @target.has(stream) }
 
 // What the batch would be with these bytes appended, whether or not they fit.
@@ -58,7 +61,7 @@ pub spec fn Writer.with_bytes(self, stream: Stream, bytes: [u8]) -> Batch {
 
 // Takes over a pool. Each of the writer's calls gives the result that the pool's would.
 pub fn Writer.new(take pool: Pool) -> Writer {
-  claim result.batch() == pool.batch()
+  claim result.batch() == pool.batch() and result.target.origin == pool.origin
 
   Writer { target: pool }
 }
@@ -72,7 +75,7 @@ pub fn Writer.pool(edit self) -> edit Pool {
 
 // Gives the pool back, with every append made.
 pub fn Writer.into_pool(take self) -> Pool {
-  claim result.batch() == @batch()
+  claim result.batch() == @batch() and result.origin == @target.origin
 
   @drain()
   take @target
@@ -177,6 +180,7 @@ fn Writer.directly<T>(edit self, call: fn(edit Pool) -> T fails Full) -> T fails
 fn Writer.drain(edit self) {
   claim @count == 0 and @limit == 0 and @target.batch() == (old self).batch()
   claim @target.stream_count() == (old @target).stream_count()
+  claim @target.origin == (old @target).origin
 
   if @count > 0 {
     make_appends(edit @target, @appends[..@count], @runs) catch _ { never }

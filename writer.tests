@@ -18,8 +18,7 @@ fn succeeded<E>(call: fn() fails E) -> Bool {
 fn expect_same(pool: Pool, direct: Pool) {
   expect pool.used == direct.used and pool.stream_count() == direct.stream_count()
   for number in 0..direct.stream_count() {
-    stream = direct.stream(number)
-    expect pool.read(stream) == direct.read(stream)
+    expect pool.read(pool.stream(number)) == direct.read(direct.stream(number))
   }
 }
 
@@ -32,21 +31,25 @@ fn compare(capacity: Int, sizes: [Int], steps: Int, seed: u64) {
   for _ in 0..steps {
     kind = rng.below(8)
     if kind == 0 or direct.stream_count() == 0 {
-      expect (some(writer.open()) catch _ { none }) == (some(direct.open()) catch _ { none })
+      opened = some(writer.open()) catch _ { none }
+      expected = some(direct.open()) catch _ { none }
+      expect opened.map(stream => writer.target.number_of(stream))
+        == expected.map(stream => direct.number_of(stream))
     } else {
-      stream = direct.stream(rng.below(1 + rng.below(direct.stream_count())))
+      number = rng.below(1 + rng.below(direct.stream_count()))
+      (stream, twin) = (writer.target.stream(number), direct.stream(number))
       if kind <= 3 {
         byte = u8(rng.below(3))
         expect succeeded(() => writer.append_byte(stream, byte))
-          == succeeded(() => direct.append_byte(stream, byte))
+          == succeeded(() => direct.append_byte(twin, byte))
       } else if kind <= 6 {
         n = rng.next() >> rng.between(if steps < slot_count { 0 } else { 32 }, 63)
         expect succeeded(() => writer.append_varint(stream, n))
-          == succeeded(() => direct.append_varint(stream, n))
+          == succeeded(() => direct.append_varint(twin, n))
       } else {
         bytes = rng.bytes(rng.below(40))
         expect succeeded(() => writer.append(stream, bytes))
-          == succeeded(() => direct.append(stream, bytes))
+          == succeeded(() => direct.append(twin, bytes))
       }
     }
 
