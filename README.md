@@ -116,6 +116,11 @@ every capacity and any order of calls. proved.stet has the rules about more than
   again takes a released stream for a current one.
 - **A Writer gives its pool's results:** the same stream numbers, bytes, failures and requests for a
   flush, at the same calls. A queued append can't fail.
+- **A pool is unlikely to take another's stream.** It numbers its streams from a random origin, and
+  at most a billionth of the origins would make it take a given stream, however many it holds. That
+  std's `clock.random_id` draws them evenly and independently is assumed.
+- **With its own streams, chance changes no result.** The plain lists have no origin, and the rules
+  above hold for every one. A stream keeps its bytes as its pool goes through a Writer and back.
 - **No offset or sum in the package goes out of range,** even in the prefetching. Most of those
   guards are still in the built code, but they can't fail.
 - An append never allocates from the heap. Appends and `read` always end.

@@ -145,3 +145,17 @@ pub fn release_leaves_nothing(edit pool: Pool, released: Stream) -> Bool fails F
   stream = pool.open()
   pool.read(stream).is_empty() and stream != released and not pool.has(released)
 }
+
+// A stream stays valid, with its bytes, as its pool goes into a Writer, is lent and comes back.
+pub fn writer_keeps_stream(take pool: Pool, stream: Stream, bytes: [u8]) -> ProofOnly<Bool> {
+  require pool.has(stream)
+
+  claim result
+
+  before = pool.read(stream)
+  var writer = Writer.new(pool)
+  has_fit = succeeded(() => writer.append(stream, bytes))
+  lent = writer.pool().read(stream)
+  after = writer.into_pool().read(stream)
+  proof_only(lent == after and after == (if has_fit { before + bytes } else { before }))
+}

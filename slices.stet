@@ -113,6 +113,9 @@ pub unique type Pool {
   claim 0 <= @layout.batch.first_serial <= max_serial - @cursors.size
   claim @used == @next_slice + @capacity - @layout.gap_end() + cursor_size * @cursors.size
 
+// Only a new pool draws a random number.
+claim never uses Random except [Pool.new]
+
 // The pool as a plain list for each stream, which is what the claims below are about.
 pub spec fn Pool.batch(self) -> Batch { @layout.batch }
 
@@ -143,6 +146,8 @@ pub fn Pool.new(capacity: Int, largest_record: RecordSize, sizes: [Int] = defaul
     result.batch().plan.sizes == sizes
       and result.batch() == Batch { plan: result.batch().plan, capacity, largest_record }
   }
+
+  claim if succeeds { clock.random_id(origin_count) returned result.origin }
 
   // A refusal blames something that really is wrong.
   claim if fails BadCapacity(_) { not 0 <= capacity <= max_capacity }
@@ -221,6 +226,14 @@ pub fn Pool.stream(self, number: Int) -> Stream {
 
 // Whether a stream is in this pool's current batch. Using one that isn't is a bug, and panics.
 pub fn Pool.has(self, stream: Stream) -> Bool { 0 <= stream.id - @first_id < @cursors.size }
+
+// Whatever a pool has been through, at most a billionth of the origins would make it take a stream.
+pub proof fn Pool.few_origins_accept(self, stream: Stream) {
+  spec highest = stream.id - @batch().first_serial
+  spec count = @batch().streams.size
+  claim @has(stream) == (highest - count < @origin <= highest)
+  claim count * 1_000_000_000 <= origin_count
+}
 
 pub spec fn Pool.has_released(self, stream: Stream) -> Bool {
   claim if result { not @has(stream) }
