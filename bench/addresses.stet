@@ -26,6 +26,11 @@ fn zipf(edit rng: random.Rng, count: Int) -> Int {
   ((weight - gamma).exp() + 0.5).to_int_clamped(1, count)
 }
 
+// Multiplying by a prime scatters the common terms among the rare ones.
+pub fn pick_term(edit rng: random.Rng, terms: Int) -> u32 {
+  u32(zipf(edit rng, terms) * 2_654_435_761 % terms)
+}
+
 pub fn Block.refill(edit self, edit rng: random.Rng, addresses: Int, terms: Int) {
   @postings.clear()
   @sizes.clear()
@@ -34,8 +39,7 @@ pub fn Block.refill(edit self, edit rng: random.Rng, addresses: Int, terms: Int)
     @sizes.push(u8(size))
     for _ in 0..size {
       @postings.push(Posting {
-        // Multiplying by a prime scatters the common terms among the rare ones.
-        term: u32(zipf(edit rng, terms) * 2_654_435_761 % terms),
+        term: pick_term(edit rng, terms),
         field: u8(max(rng.below(8) - 3, 0)),
         run: u8(if rng.below(10) == 0 { rng.between(1, letters.size) } else { 0 }),
       })
