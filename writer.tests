@@ -1,4 +1,5 @@
 // A writer has to be just like a pool that's called directly, which tests/model.tests checks.
+import codec
 import random
 import sim
 import tasks
@@ -83,6 +84,28 @@ test "appends wait in the queue until the pool is lent" {
   expect writer.pool().read(stream) == [0xac, 2, 0, 'a', 'b']
 }
 
+test "a varint of any size waits in a queue that has room for it" {
+  n: u64 = each((1 << 32) - 1, 1 << 32, 100_023_336_956, 1 << 56, u64.max_value())
+  var writer = writer_of(1 << 20)
+  stream = writer.open()
+  writer.append_byte(stream, 1)
+  writer.append_varint(stream, n)
+  expect writer.target.read(stream).is_empty()
+}
+
+test "large varints keep their places among bytes" {
+  var writer = writer_of(1 << 20)
+  stream = writer.open()
+  writer.append_byte(stream, 1)
+  writer.append_varint(stream, 100_023_336_956)
+  writer.append_varint(stream, u64.max_value())
+  writer.append_byte(stream, 0)
+
+  pool = writer.into_pool()
+  expect codec.hex(pool.read(stream)) == "01" + "fcffebcef402" + "ffffffffffffffffff01" + "00"
+  expect pool.chunks(stream).map(chunk => chunk.size) == [4, 14] and pool.used == 28
+}
+
 test "a run or a number that's too large for the queue keeps its place" {
   run = List.filled(slot_count + each(-3..2), u8(7))
   var writer = writer_of(8 << 20)
@@ -109,6 +132,30 @@ test "a flush is requested on time when each append takes the largest slice" {
 
   // The opens leave 98,200 bytes, and the reserve is 1,009.
   expect count == 98 and writer.pool().room() == 200
+}
+
+test "the largest varints bring a flush and a failure on time, with or without a writer" {
+  is_direct = each(false, true)
+  var writer = Writer.new(Pool.new(100_000, RecordSize { streams: 1, bytes: 10 }, [5, 1000]))
+  streams = List.filled_by(200, _ => writer.open())
+  for stream in streams { writer.append(stream, "full") }
+
+  for stream in streams[..98] {
+    expect not writer.needs_flush()
+    append_largest_varint(edit writer, stream, is_direct)
+  }
+
+  expect writer.needs_flush() and writer.pool().room() == 200
+  expect append_largest_varint(edit writer, streams[98], is_direct) fails Full {}
+  expect writer.pool().read(streams[98]) == "full".bytes
+}
+
+fn append_largest_varint(edit writer: Writer, stream: Stream, is_direct: Bool) {
+  if is_direct {
+    writer.pool().append_varint(stream, u64.max_value())
+  } else {
+    writer.append_varint(stream, u64.max_value())
+  }
 }
 
 test "a writer sees the room that was used while its pool was lent" {
