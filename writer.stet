@@ -106,6 +106,7 @@ pub inline fn Writer.append_byte(edit self, stream: Stream, byte: u8) fails Full
   spec wanted = (old self).with_bytes(stream, [byte])
   claim fails == not wanted.fits()
   claim @batch() == if succeeds { wanted } else { (old self).batch() }
+  claim is_queued_if_room(old self, self, 1)
   claim never allocates
   claim terminates
 
@@ -123,6 +124,7 @@ pub inline fn Writer.append_varint(edit self, stream: Stream, n: u64) fails Full
   spec wanted = (old self).with_bytes(stream, leb128.encoding(n))
   claim fails == not wanted.fits()
   claim @batch() == if succeeds { wanted } else { (old self).batch() }
+  claim is_queued_if_room(old self, self, 1)
   claim never allocates
   claim terminates
 
@@ -141,6 +143,7 @@ pub inline fn Writer.append(edit self, stream: Stream, bytes: [u8]) fails Full {
   spec wanted = (old self).with_bytes(stream, bytes)
   claim fails == not wanted.fits()
   claim @batch() == if succeeds { wanted } else { (old self).batch() }
+  claim is_queued_if_room(old self, self, 1 + bytes.size)
   claim never allocates
   claim terminates
 
@@ -153,6 +156,12 @@ pub inline fn Writer.append(edit self, stream: Stream, bytes: [u8]) fails Full {
   @limit = start
   prove steps_of(@appends[..@count], @runs) == steps
   @push(stream, :run(u16(start), u16(bytes.size)))
+}
+
+// If the queue has the slots for an append, that joins it, and the pool isn't touched.
+spec fn is_queued_if_room(before: Writer, after: Writer, slots: Int) -> Bool {
+  slots > before.limit - before.count
+    or (after.count == before.count + 1 and identical(after.target, before.target))
 }
 
 inline fn Writer.push(edit self, stream: Stream, payload: Payload) {
