@@ -10,7 +10,7 @@
 5. Once I release a batch, I have all the room back, and none of its bytes or streams can turn up in
    the next one.
 6. Going through a Writer changes no result: I get the same bytes, the same failures and the same
-   requests for a flush, at the same calls.
+   requests for a flush, at the same calls, whatever the size of my varints.
 7. If I use a stream with the wrong pool, I'm stopped at that call, before any stream is read or
    changed. The chance that I'm not is at most one in a billion, however many streams the pool holds.
 8. When I use my streams with their own pool, no byte, chunk, count, failure or request for a flush
@@ -28,6 +28,7 @@
   size means an earlier flush.
 - A flush is only requested. The pool never releases or refuses anything because of it.
 - Appending no bytes succeeds, even in a full pool.
+- A Writer queues a varint of any size.
 - A Writer's queue isn't counted in the capacity.
 - A Writer's queue is shorter when there's little room for slices of the largest size, so a last size
   of a megabyte or so loses much of its gain.

@@ -86,10 +86,7 @@ bench/registry.stet indexes 20 million addresses of 5 to 12 terms, picked by Zip
 With a million terms, that's mostly waiting for memory. Through a Writer, over half of it is the
 caller's own lookup of each term, so prefetch that too if you can. With few streams there's nothing
 to wait for, and the queue only adds work. The peak is 145 MiB, which is the pool and the caller's
-table of terms. A Writer adds 40 KiB.
-
-A varint of 2^32 or more empties a Writer's queue. If most of yours are that large, call the pool
-directly, which is then about twice as fast.
+table of terms. A Writer adds 68 KiB.
 
 Reading is quickest in the order that the streams were opened, since every 128th one prefetches those
 that follow. That takes a few microseconds each time it's read.
@@ -116,6 +113,7 @@ every capacity and any order of calls. proved.stet has the rules about more than
   again takes a released stream for a current one.
 - **A Writer gives its pool's results:** the same stream numbers, bytes, failures and requests for a
   flush, at the same calls. A queued append can't fail.
+- **A Writer queues an append whenever its queue has room,** including a varint of any size.
 - **A pool is unlikely to take another's stream.** It numbers its streams from a random origin, and
   at most a billionth of the origins would make it take a given stream, however many it holds. That
   std's `clock.random_id` draws them evenly and independently is assumed.
@@ -140,7 +138,8 @@ The proofs don't cover running out of heap in `Pool.new`, `open` or `read`.
   would allow a larger one, and so an earlier flush or a refused pool.
 - Each call refuses another pool's stream, and pools that take turns or replace each other have only
   their own (tests/pools.tests).
-- A Writer really does queue its appends (writer.tests). Whether prefetching helps is only measured.
+- A Writer's queue does get room when its pool has plenty (writer.tests). Whether prefetching helps is
+  only measured.
 - The details and the message in a refusal from `Pool.new`.
 - The built code, at full size. A pool of 4 GiB with a million streams is filled and checked byte for
   byte, twice (test/full_size.stet, which needs that much memory). Two batches of the registry go

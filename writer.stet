@@ -13,8 +13,8 @@ import ./slices { Full, Pool, Stream }
 
 const slot_count = 4096
 
-// The most bytes that a slot stands for, which is the size of a u32's varint.
-const slot_size = 5
+// The most bytes that a slot stands for, which is the size of the longest varint.
+const slot_size = leb128.max_size
 
 // A stream's bytes are prefetched this many appends ahead.
 const lead = 64
@@ -22,7 +22,7 @@ const lead = 64
 type Slots = u16 where it <= slot_count
 
 // A run has its start and size in `runs`.
-type Payload = byte(u8) | varint(u32) | run(Slots, Slots)
+type Payload = byte(u8) | varint(u64) | run(Slots, Slots)
 
 data Append { number: u32 = 0, payload: Payload = :byte(0) }
 
@@ -128,13 +128,13 @@ pub inline fn Writer.append_varint(edit self, stream: Stream, n: u64) fails Full
   claim never allocates
   claim terminates
 
-  if @count == @limit or n > u32.max_value() {
+  if @count == @limit {
     return @directly((edit pool) => pool.append_varint(stream, n))
   }
 
   prove leb128.encoding(n).size <= slot_size
   proof @has_room(stream, leb128.encoding(n), 1)
-  @push(stream, :varint(u32(n)))
+  @push(stream, :varint(n))
 }
 
 pub inline fn Writer.append(edit self, stream: Stream, bytes: [u8]) fails Full {

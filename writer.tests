@@ -44,7 +44,7 @@ fn compare(capacity: Int, sizes: [Int], steps: Int, seed: u64) {
         expect succeeded(() => writer.append_byte(stream, byte))
           == succeeded(() => direct.append_byte(twin, byte))
       } else if kind <= 6 {
-        n = rng.next() >> rng.between(if steps < slot_count { 0 } else { 32 }, 63)
+        n = rng.next() >> rng.between(0, 63)
         expect succeeded(() => writer.append_varint(stream, n))
           == succeeded(() => direct.append_varint(twin, n))
       } else {
@@ -106,7 +106,7 @@ test "large varints keep their places among bytes" {
   expect pool.chunks(stream).map(chunk => chunk.size) == [4, 14] and pool.used == 28
 }
 
-test "a run or a number that's too large for the queue keeps its place" {
+test "a run that's too large for the queue keeps its place" {
   run = List.filled(slot_count + each(-3..2), u8(7))
   var writer = writer_of(8 << 20)
   stream = writer.open()
