@@ -43,8 +43,6 @@ const max_serial = 1 << 56
 const origin_count = 1 << 62
 
 type Origin = Int where 0 <= it < origin_count
-
-// The range leaves values to spare, so that a `Stream?` is 8 bytes too.
 type Id = Int where 0 <= it < origin_count + max_serial
 
 // Reading prefetches this many links of this many streams at a time, and this much of each slice.
