@@ -40,8 +40,8 @@ fn main() {
 }
 ```
 
-A `Writer` queues appends so that it can prefetch for them, which halves the time when there are
-very many streams. You can also call the pool directly, as demo/main.stet does to build a small
+A `Writer` queues appends so that it can prefetch for them, which saves a third to a half of the time
+when there are very many streams. You can also call the pool directly, as demo/main.stet does to build a small
 address index. The results are the same.
 
 | Call | What it does |
@@ -74,25 +74,34 @@ address index. The results are the same.
 ## Speed
 bench/registry.stet indexes 20 million addresses of 5 to 12 terms, picked by Zipf's law, in a pool of
 128 MiB. Each term appends a varint and a byte, and one in ten a short run. Build it with
-`stet build bench/registry.stet`. These are medians, on a virtual EPYC whose times vary by a fifth:
+`stet build bench/registry.stet`. These are medians of seven runs, on a virtual 2.1 GHz Xeon whose
+times vary by a tenth or more:
 
 | Terms | Calls go to | Appending | Reading | Releasing | In all |
 |-:|-|-:|-:|-:|-:|
-| 1,000,000 | A Writer | 7.0 s | 0.36 s | 0.04 s | 7.4 s |
-| 1,000,000 | The pool | 13.1 s | 0.37 s | 0.04 s | 13.5 s |
-| 1,000 | A Writer | 2.8 s | 0.20 s | 0.03 s | 3.0 s |
-| 1,000 | The pool | 2.3 s | 0.19 s | 0.02 s | 2.5 s |
+| 1,000,000 | A Writer | 8.9 s | 0.61 s | 0.16 s | 9.7 s |
+| 1,000,000 | The pool | 14.4 s | 0.60 s | 0.15 s | 15.2 s |
+| 1,000 | A Writer | 4.2 s | 0.17 s | 0.09 s | 4.5 s |
+| 1,000 | The pool | 2.7 s | 0.17 s | 0.08 s | 2.9 s |
 
-With a million terms, that's mostly waiting for memory. Through a Writer, over half of it is the
+With a million terms, that's mostly waiting for memory. Through a Writer, nearly half of it is the
 caller's own lookup of each term, so prefetch that too if you can. With few streams there's nothing
 to wait for, and the queue only adds work. The peak is 145 MiB, which is the pool and the caller's
 table of terms. A Writer adds 68 KiB.
+
+bench/numbers.stet appends 16 million postings, each a varint and a byte, to a million streams:
+
+| Numbers near | A Writer | The pool |
+|-:|-:|-:|
+| 1,000,000,000 | 0.53 s | 1.07 s |
+| 100,023,336,956 | 0.66 s | 1.53 s |
+| 2^64 | 0.88 s | 1.79 s |
 
 Reading is quickest in the order that the streams were opened, since every 128th one prefetches those
 that follow. That takes a few microseconds each time it's read.
 
 bench/main.stet compares direct calls with a `List<u8>` for each of a million streams. With
-`prefetch`, appends take about as long as a List's, and without it up to 1.8 times as long. The 61 MB
+`prefetch`, appends take about as long as a List's, and without it up to twice as long. The 61 MB
 of varints take 83 MB in the pool and 114 MB in Lists, and about twice as long to read back.
 
 ## What's proved
