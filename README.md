@@ -66,8 +66,8 @@ address index. The results are the same.
 - A `Stream` is 8 bytes, and belongs to the pool that opened it. It stays valid when that pool goes
   into a Writer, is lent or comes back out. Using it after its release always panics.
 - Using a stream with any other pool panics too, even one that was made alike or replaces its own,
-  and streams of different pools aren't equal. That rests on chance. The chance that a pool accepts
-  any one foreign stream is at most one in a billion, however many streams it holds.
+  and streams of different pools aren't equal. That rests on chance. At any one call, the chance that
+  a pool accepts a foreign stream is at most one in a billion, however many streams it holds.
 - The capacity limits a batch's slices and offsets. The offsets are in a list of their own, which a
   release keeps, so allow memory for the capacity and 4 bytes for each stream of your largest batch.
 
