@@ -12,7 +12,8 @@
 6. Going through a Writer changes no result: I get the same bytes, the same failures and the same
    requests for a flush, at the same calls, whatever the size of my varints.
 7. If I use a stream with the wrong pool, I'm stopped at that call, before any stream is read or
-   changed. The chance that I'm not is at most one in a billion, however many streams the pool holds.
+   changed. The chance that I'm not is at most one in a billion, however many streams the pool
+   holds.
 8. When I use my streams with their own pool, no byte, chunk, count, failure or request for a flush
    depends on chance.
 

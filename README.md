@@ -40,9 +40,9 @@ fn main() {
 }
 ```
 
-A `Writer` queues appends so that it can prefetch for them, which saves a third to a half of the time
-when there are very many streams. You can also call the pool directly, as demo/main.stet does to build a small
-address index. The results are the same.
+A `Writer` queues appends so that it can prefetch for them, which saves a third to a half of the
+time when there are very many streams. You can also call the pool directly, as demo/main.stet does
+to build a small address index. The results are the same.
 
 | Call | What it does |
 |-|-|
@@ -66,8 +66,8 @@ address index. The results are the same.
 - A `Stream` is 8 bytes, and belongs to the pool that opened it. It stays valid when that pool goes
   into a Writer, is lent or comes back out. Using it after its release always panics.
 - Using a stream with any other pool panics too, even one that was made alike or replaces its own,
-  and streams of different pools aren't equal. That rests on chance. At any one call, the chance that
-  a pool accepts a foreign stream is at most one in a billion, however many streams it holds.
+  and streams of different pools aren't equal. That rests on chance. At any one call, the chance
+  that a pool accepts a foreign stream is at most one in a billion, however many streams it holds.
 - The capacity limits a batch's slices and offsets. The offsets are in a list of their own, which a
   release keeps, so allow memory for the capacity and 4 bytes for each stream of your largest batch.
 
@@ -147,8 +147,8 @@ The proofs don't cover running out of heap in `Pool.new`, `open` or `read`.
   would allow a larger one, and so an earlier flush or a refused pool.
 - Each call refuses another pool's stream, and pools that take turns or replace each other have only
   their own (tests/pools.tests).
-- A Writer's queue does get room when its pool has plenty (writer.tests). Whether prefetching helps is
-  only measured.
+- A Writer's queue does get room when its pool has plenty (writer.tests). Whether prefetching helps
+  is only measured.
 - The details and the message in a refusal from `Pool.new`.
 - The built code, at full size. A pool of 4 GiB with a million streams is filled and checked byte for
   byte, twice (test/full_size.stet, which needs that much memory). Two batches of the registry go
