@@ -70,6 +70,7 @@ test "a writer agrees with its pool as that fills and runs out" (spare: u8, seed
 }
 
 test "a writer agrees with its pool when its queue fills many times" {
+  set_time_limit(120s)  // It's slow with `--coverage`, which checks the claims at each call.
   compare(5 << 20, schedules[each(0..schedules.size)], 5 * slot_count, 1)
 }
 
