@@ -239,8 +239,11 @@ pub spec fn Pool.has_released(self, stream: Stream) -> Bool {
   @origin <= stream.id < @first_id
 }
 
-internal inline fn Pool.number_of(self, stream: Stream) -> Int {
+// Returns a stream's number, which can index a list of your own.
+pub inline fn Pool.number_of(self, stream: Stream) -> Int {
   require @has(stream), "the stream has been released, or is another pool's"
+
+  claim 0 <= result < @stream_count() and @stream(result) == stream
 
   stream.id - @first_id
 }

@@ -147,7 +147,7 @@ test "a release leaves the memory as it was when new" {
   }
 }
 
-type Use = append_byte | append | append_varint | prefetch | chunks | read
+type Use = append_byte | append | append_varint | prefetch | chunks | read | number_of
 
 test "a released stream can't reach the one that takes its place" {
   sim.allow_panics(1)
@@ -164,6 +164,7 @@ test "a released stream can't reach the one that takes its place" {
       :prefetch => pool.prefetch(released)
       :chunks => _ = pool.chunks(released)
       :read => _ = pool.read(released)
+      :number_of => _ = pool.number_of(released)
     }
   }) fails tasks.StopReport { .. }
 }

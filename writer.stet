@@ -52,6 +52,14 @@ pub spec fn Writer.batch(self) -> Batch {
 // Whether a stream is in its pool's current batch.
 pub fn Writer.has(self, stream: Stream) -> Bool { @target.has(stream) }
 
+pub inline fn Writer.number_of(self, stream: Stream) -> Int {
+  require @has(stream), "the stream has been released, or is another pool's"
+
+  claim result == @target.number_of(stream)
+
+  @target.number_of(stream)
+}
+
 // What the batch would be with these bytes appended, whether or not they fit.
 pub spec fn Writer.with_bytes(self, stream: Stream, bytes: [u8]) -> Batch {
   require @has(stream)

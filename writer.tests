@@ -34,7 +34,7 @@ fn compare(capacity: Int, sizes: [Int], steps: Int, seed: u64) {
     if kind == 0 or direct.stream_count() == 0 {
       opened = some(writer.open()) catch _ { none }
       expected = some(direct.open()) catch _ { none }
-      expect opened.map(stream => writer.target.number_of(stream))
+      expect opened.map(stream => writer.number_of(stream))
         == expected.map(stream => direct.number_of(stream))
     } else {
       number = rng.below(1 + rng.below(direct.stream_count()))
@@ -177,7 +177,7 @@ test "a writer has a stream until its pool is released" {
   expect writer.has(writer.open()) and not writer.has(stream)
 }
 
-type Use = append_byte | append | append_varint
+type Use = append_byte | append | append_varint | number_of
 
 test "a released stream is refused at once, and isn't queued" {
   sim.allow_panics(1)
@@ -191,6 +191,7 @@ test "a released stream is refused at once, and isn't queued" {
       :append_byte => writer.append_byte(released, 1)
       :append => writer.append(released, "")
       :append_varint => writer.append_varint(released, 1)
+      :number_of => _ = writer.number_of(released)
     }
   }) fails tasks.StopReport { .. }
 }

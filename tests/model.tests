@@ -95,7 +95,7 @@ fn compare(capacity: Int, sizes: [Int], steps: [Step]) {
 
     expect pool.used == model.used() and pool.stream_count() == model.streams.size
     for number, bytes in model.streams {
-      expect pool.stream(number) == streams[number]
+      expect pool.stream(number) == streams[number] and pool.number_of(streams[number]) == number
       pool.prefetch(streams[number])
       expect pool.read(streams[number]) == bytes
       expect pool.chunks(streams[number]).map(chunk => chunk.size)

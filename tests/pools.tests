@@ -18,7 +18,7 @@ test "two pools that are made alike don't share a stream" {
   expect writer.has(own) and not writer.has(foreign)
 }
 
-type PoolUse = append | append_byte | append_varint | prefetch | chunks | read
+type PoolUse = append | append_byte | append_varint | prefetch | chunks | read | number_of
 
 test "a pool panics at another pool's stream" {
   sim.allow_panics(1)
@@ -34,15 +34,17 @@ test "a pool panics at another pool's stream" {
       :prefetch => first.prefetch(foreign)
       :chunks => _ = first.chunks(foreign)
       :read => _ = first.read(foreign)
+      :number_of => _ = first.number_of(foreign)
     }
   }) fails tasks.StopReport { .. }
 }
 
-type WriterUse = bytes(Text) | byte(u8) | varint(u64)
+type WriterUse = bytes(Text) | byte(u8) | varint(u64) | number
 
 test "a writer panics at another pool's stream, without waiting for its queue to be made" {
   sim.allow_panics(1)
-  use: WriterUse = each(:bytes("Ashby"), :bytes(""), :byte(0), :varint(300), :varint(1 << 40))
+  use: WriterUse =
+    each(:bytes("Ashby"), :bytes(""), :byte(0), :varint(300), :varint(1 << 40), :number)
   has_queue = each(false, true)
   expect tasks.isolated(() => {
     var first = new_pool(), second = new_pool()
@@ -53,6 +55,7 @@ test "a writer panics at another pool's stream, without waiting for its queue to
       :bytes(text) => writer.append(foreign, text)
       :byte(byte) => writer.append_byte(foreign, byte)
       :varint(n) => writer.append_varint(foreign, n)
+      :number => _ = writer.number_of(foreign)
     }
   }) fails tasks.StopReport { .. }
 }
