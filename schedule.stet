@@ -10,6 +10,9 @@ pub const moved_size = link_size - 1
 // Besides its slices, a stream takes one offset for its cursor.
 pub const cursor_size = 4
 
+// Besides its bytes, a key is charged this much for its size and its share of the table.
+pub const key_overhead = 16
+
 // A marker is one byte that isn't zero, and it has to tell the levels apart.
 pub const max_levels = 255
 

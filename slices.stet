@@ -12,7 +12,8 @@
 //     a b c d [link ]  ->  e f g h 0 0 0 0 0 0 0 0 0 0 0 2
 //
 // First slices all have one size, so they're laid out from the far end of the block, where a
-// stream's number says where it starts. Later slices are taken from the near end.
+// stream's number says where it starts. Later slices are taken from the near end, and so are keys
+// (keys.stet).
 //
 // The claims say that a pool does what a list for each stream would (batch.stet). To prove that,
 // each write to memory is followed by its step in `@layout` (layout.stet), which isn't built.
@@ -24,8 +25,9 @@ must only panic explicitly
 import clock
 import leb128
 import ./batch { pieces }
+import ./keys { Keys }
 import ./layout { Layout, Place, is_linked, level_at }
-import ./schedule { Level, Schedule, SliceSize, cursor_size, link_size, moved_size }
+import ./schedule { Level, Schedule, SliceSize, cursor_size, key_overhead, link_size, moved_size }
 import ./varint
 import ./words { are_zeros, bytes_of, has_only, low_bytes, word_size }
 import ./writer
@@ -82,6 +84,9 @@ pub type Stream { id: Id }
 
 Stream is Equal
 
+// A key's stream, and whether it was opened just now.
+pub data Found { stream: Stream, is_new: Bool }
+
 // It's unique so that gigabytes are never copied by accident.
 pub unique type Pool {
   schedule: Schedule,
@@ -89,10 +94,11 @@ pub unique type Pool {
   pub readonly reserve: Size,  // Enough room for the largest record.
   memory: List<u8>,
   cursors: List<u32> = [],  // Where each stream's next byte goes.
+  keys: Keys,
   internal readonly origin: Origin,
   first_id: Id,  // Of the current batch.
   next_slice: Size = 0,
-  pub readonly used: Size = 0,  // The bytes in all the slices and cursors.
+  pub readonly used: Size = 0,  // The bytes in all the slices, cursors and keys.
   layout: ProofOnly<Layout>,
 }
   // A pool uses just what its streams' lengths and its schedule call for, within its capacity.
@@ -166,6 +172,7 @@ pub fn Pool.new(capacity: Int, largest_record: RecordSize, sizes: [Int] = defaul
     schedule: checked,
     capacity,
     reserve: Int(needed),
+    keys: Keys.new(u64(origin)),
     origin,
     first_id: origin,
     layout: proof_only(layout.empty(Batch { plan: checked, capacity, largest_record }, memory)),
@@ -213,6 +220,42 @@ pub fn Pool.open(edit self) -> Stream fails Full {
   Stream { id: @first_id + number }
 }
 
+// Returns a key's stream, and opens one if the batch doesn't have that key. A key that it has is
+// found even in a full pool.
+pub inline fn Pool.find_or_open(edit self, key: [u8]) -> Found fails Full {
+  if @find(key) is some(stream) { return Found { stream, is_new: false } }
+  Found { stream: @open_with_key(key), is_new: true }
+}
+
+// Starts an empty stream with a key that the batch doesn't have.
+internal fn Pool.open_with_key(edit self, key: [u8]) -> Stream fails Full {
+  if @room_for_key(key) > @room() { fail Full {} }
+
+  stream = @open() catch _ { never }
+  start = keys.store(edit @memory, @next_slice, key)
+  @keys.add(@memory, @cursors.size - 1, start)
+  @next_slice = start + key.size
+  @used += key_overhead + key.size
+  stream
+}
+
+// What a new key and its empty stream take.
+fn Pool.room_for_key(self, key: [u8]) -> Int {
+  key_overhead + key.size + cursor_size + @schedule.sizes[0]
+}
+
+// Returns a key's stream, if the batch has that key.
+pub inline fn Pool.find(self, key: [u8]) -> Stream? {
+  Stream { id: @first_id + try @keys.find(@memory, key) }
+}
+
+// Returns a stream's key without copying it, or none if `open` started the stream.
+pub fn Pool.key_of(self, stream: Stream) -> [u8]? {
+  require @has(stream), "the stream has been released, or is another pool's"
+
+  @keys.key_of(@memory, @number_of(stream))
+}
+
 pub fn Pool.stream_count(self) -> Size { @cursors.size }
 
 // Returns a stream by its number. Each batch's streams are numbered from 0, as they're opened.
@@ -248,8 +291,8 @@ pub inline fn Pool.number_of(self, stream: Stream) -> Int {
   stream.id - @first_id
 }
 
-// Ends all the streams at once, and keeps their memory for the next batch. It takes time in
-// proportion to `used`.
+// Ends all the streams at once, forgets their keys, and keeps their memory for the next batch. It
+// takes time in proportion to `used`.
 pub fn Pool.release(edit self) {
   claim @room() == @capacity and @stream_count() == 0
   claim @batch() == (old self).batch().released()
@@ -262,6 +305,7 @@ pub fn Pool.release(edit self) {
   @memory[@capacity - @cursors.size * @schedule.sizes[0]..].fill(0)
   @first_id += @cursors.size
   @cursors.clear()
+  @keys.clear()
   @next_slice = 0
   @used = 0
   @layout = proof_only(layout.empty(@layout.batch.released(), @memory))

@@ -137,7 +137,7 @@ test "a varint of any length can be appended at any place in a slice" {
 test "a release leaves the memory as it was when new" {
   var pool = pool_of(500, [5, 9, 20])
   for _ in 0..3 {
-    streams = [pool.open(), pool.open(), pool.open()]
+    streams = [pool.open(), pool.open(), pool.open(), pool.find_or_open("Mill").stream]
     while pool.room() >= 20 {
       for stream in streams.first_items(pool.room() / 20) { pool.append_byte(stream, 255) }
     }
@@ -147,16 +147,17 @@ test "a release leaves the memory as it was when new" {
   }
 }
 
-type Use = append_byte | append | append_varint | prefetch | chunks | read | number_of
+type Use = append_byte | append | append_varint | prefetch | chunks | read | number_of | key_of
 
 test "a released stream can't reach the one that takes its place" {
   sim.allow_panics(1)
   use = each(Use.all)
+  has_key = each(false, true)
   expect tasks.isolated(() => {
     var pool = pool_of(100)
-    released = pool.open()
+    released = if has_key { pool.find_or_open("Mill").stream } else { pool.open() }
     pool.release()
-    _ = pool.open()
+    _ = if has_key { pool.find_or_open("Mill").stream } else { pool.open() }
     match use {
       :append_byte => pool.append_byte(released, 1)
       :append => pool.append(released, "a")
@@ -165,6 +166,7 @@ test "a released stream can't reach the one that takes its place" {
       :chunks => _ = pool.chunks(released)
       :read => _ = pool.read(released)
       :number_of => _ = pool.number_of(released)
+      :key_of => _ = pool.key_of(released)
     }
   }) fails tasks.StopReport { .. }
 }

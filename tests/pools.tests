@@ -18,7 +18,7 @@ test "two pools that are made alike don't share a stream" {
   expect writer.has(own) and not writer.has(foreign)
 }
 
-type PoolUse = append | append_byte | append_varint | prefetch | chunks | read | number_of
+type PoolUse = append | append_byte | append_varint | prefetch | chunks | read | number_of | key_of
 
 test "a pool panics at another pool's stream" {
   sim.allow_panics(1)
@@ -35,6 +35,7 @@ test "a pool panics at another pool's stream" {
       :chunks => _ = first.chunks(foreign)
       :read => _ = first.read(foreign)
       :number_of => _ = first.number_of(foreign)
+      :key_of => _ = first.key_of(foreign)
     }
   }) fails tasks.StopReport { .. }
 }
