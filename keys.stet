@@ -73,6 +73,19 @@ pub inline fn Keys.key_of(self, memory: [u8], number: Int) -> [u8]? {
   if start == 0 { none } else { key_at(memory, start) }
 }
 
+// Returns the numbers of the streams that have keys, in their keys' order.
+pub fn Keys.in_order(self, memory: [u8]) -> List<u32> {
+  var numbers = List<u32>()
+  numbers.reserve(@count)
+  for number, start in @starts {
+    if start != 0 { numbers.push(u32(number)) }
+  }
+
+  // Unlike a sort that compares, this doesn't read a common beginning again for each pair.
+  numbers.sort_by(number => key_at(memory, @starts[number]))
+  numbers
+}
+
 // Gives the newest stream a key that's new, and has been stored at `start`.
 pub fn Keys.add(edit self, memory: [u8], number: Number, start: u32) {
   if 4 * @count >= 3 * @slots.size { @grow(memory) }

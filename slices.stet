@@ -256,6 +256,12 @@ pub fn Pool.key_of(self, stream: Stream) -> [u8]? {
   @keys.key_of(@memory, @number_of(stream))
 }
 
+// Returns the streams that have keys, in their keys' order. Bytes compare as 0 to 255, and a key
+// comes before any longer one that begins with it. It sorts them at each call.
+pub fn Pool.streams_by_key(self) -> List<Stream> {
+  @keys.in_order(@memory).map(number => @stream(number))
+}
+
 pub fn Pool.stream_count(self) -> Size { @cursors.size }
 
 // Returns a stream by its number. Each batch's streams are numbered from 0, as they're opened.

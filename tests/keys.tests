@@ -1,4 +1,5 @@
 // A key finds its stream, until its batch is released.
+import codec
 import slices { Found, Full, Pool, RecordSize, Stream }
 
 fn pool_of(capacity: Int = 1 << 20, sizes: [Int] = slices.default_schedule) -> Pool {
@@ -29,7 +30,7 @@ test "a key gives the same stream until a release, and then a new one" {
   expect pool.key_of(lane) == "Lane".bytes and pool.key_of(plain) is none
 
   pool.release()
-  expect pool.used == 0 and pool.find("Mill") is none
+  expect pool.used == 0 and pool.streams_by_key().is_empty() and pool.find("Mill") is none
   again = open_new(edit pool, "Mill")
   expect pool.number_of(again) == 0 and pool.read(again).is_empty() and again != mill
 }
@@ -66,4 +67,22 @@ test "keys are still found as the table grows, among streams that have none" {
 
     pool.release()
   }
+}
+
+fn listed(pool: Pool) -> List<Int> { pool.streams_by_key().map(stream => pool.number_of(stream)) }
+
+fn bytes_of(hex: Str) -> List<u8> { codec.from_hex(hex) else panic("the test's hex is valid") }
+
+test "keys are listed by their bytes, and a shorter one first" {
+  var pool = pool_of()
+  _ = pool.open()
+  for hex in ["ff", "6100", "", "62", "61", "00", "80", "610000"] {
+    _ = open_new(edit pool, bytes_of(hex))
+  }
+
+  expect pool.used == 246 and listed(pool) == [3, 6, 5, 2, 8, 4, 7, 1]
+  expect pool.key_of(pool.stream(3)) == "".bytes and pool.key_of(pool.stream(0)) is none
+
+  _ = open_new(edit pool, bytes_of("6101"))
+  expect listed(pool) == [3, 6, 5, 2, 8, 9, 4, 7, 1]
 }
