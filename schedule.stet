@@ -95,19 +95,29 @@ pub spec fn Schedule.chain(self, level: Int, count: Int) -> Int {
 }
 
 // How many different streams a record opens or appends to, and how many bytes it appends in all.
-pub data RecordSize { streams: Size, bytes: Size }
+// Then how many keys it asks for, and their bytes in all. A stream that a key opens is one of the
+// record's streams, but the key's bytes aren't appended.
+pub data RecordSize { streams: Size, bytes: Size, keys: Size = 0, key_bytes: Size = 0 }
+
+// Returns enough room for a record's new keys. Each of those opens a stream, and all but one have a
+// byte, so there may be fewer than it declares.
+pub fn room_for_keys(record: RecordSize) -> Int {
+  count = min(min(record.keys, record.streams), record.key_bytes + 1)
+  if count == 0 { 0 } else { count * key_overhead + record.key_bytes }
+}
 
 // Returns enough room for a record, whatever state its streams are in.
 pub fn Schedule.reserve_for(self, record: RecordSize) -> i128 {
-  claim any split in 0..@sizes.size { result == @bound_for(record, split) }
-  claim 0 <= result <= @bound_for(record, 0)
+  spec for_streams = result - room_for_keys(record)
+  claim any split in 0..@sizes.size { for_streams == @bound_for(record, split) }
+  claim 0 <= for_streams <= @bound_for(record, 0)
 
   var least = @bound_for(record, 0)
   for split in 1..@sizes.size { least = min(least, @bound_for(record, split)) }
-  least
+  least + room_for_keys(record)
 }
 
-// Returns a bound on the room that a record takes. There's one for each level.
+// Returns a bound on the room that a record's streams take. There's one for each level.
 //
 // A stream that the record adds no bytes to takes at most a cursor and a first slice. Any other's
 // newest slice may be of the largest size, and hold just one of the record's bytes. The record

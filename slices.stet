@@ -229,7 +229,7 @@ pub inline fn Pool.find_or_open(edit self, key: [u8]) -> Found fails Full {
 
 // Starts an empty stream with a key that the batch doesn't have.
 internal fn Pool.open_with_key(edit self, key: [u8]) -> Stream fails Full {
-  if @room_for_key(key) > @room() { fail Full {} }
+  if @room_to_open(key) > @room() { fail Full {} }
 
   stream = @open() catch _ { never }
   start = keys.store(edit @memory, @next_slice, key)
@@ -240,7 +240,7 @@ internal fn Pool.open_with_key(edit self, key: [u8]) -> Stream fails Full {
 }
 
 // What a new key and its empty stream take.
-fn Pool.room_for_key(self, key: [u8]) -> Int {
+fn Pool.room_to_open(self, key: [u8]) -> Int {
   key_overhead + key.size + cursor_size + @schedule.sizes[0]
 }
 

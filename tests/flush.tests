@@ -82,8 +82,14 @@ type StreamLimit = u8 where 1 <= it <= 6
 
 // Writes a record of exactly the largest size, a few bytes at a time, to old and new streams.
 fn write_record(edit pool: Pool, record: RecordSize, edit rng: random.Rng) {
-  var streams = List<Stream>()
-  for _ in 0..record.streams {
+  var streams = List<Stream>(), key_bytes_left = record.key_bytes
+  for keys_left in reverse 0..min(record.keys, record.streams) {
+    size = if keys_left == 0 { key_bytes_left } else { rng.below(key_bytes_left + 1) }
+    streams.push(pool.find_or_open(rng.bytes(size)).stream)
+    key_bytes_left -= size
+  }
+
+  while streams.size < record.streams {
     number = rng.below(pool.stream_count() + 1)
     streams.push(if number < pool.stream_count() { pool.stream(number) } else { pool.open() })
   }
@@ -99,10 +105,16 @@ fn write_record(edit pool: Pool, record: RecordSize, edit rng: random.Rng) {
 test "a writer that flushes on request never finds the pool full" (
   streams: StreamLimit,
   bytes: u8,
+  keys: StreamLimit,
+  key_bytes: u8,
   spare: u8,
   seed: u64,
 ) {
-  record = RecordSize { streams, bytes }
+  flush_on_request(RecordSize { streams, bytes }, spare, seed)
+  flush_on_request(RecordSize { streams, bytes, keys, key_bytes }, spare, seed)
+}
+
+fn flush_on_request(record: RecordSize, spare: u8, seed: u64) {
   var rng = random.new(seed)
   for sizes in schedules {
     reserve = Pool.new(10_000, record, sizes).reserve
@@ -116,9 +128,39 @@ test "a writer that flushes on request never finds the pool full" (
   }
 }
 
-// The most room that one stream can take for each number of bytes up to `max_added`, whether it's
-// new or of any length. It's measured on a real stream.
-fn worst_growths(sizes: [Int], max_added: Int) -> List<Int> {
+test "the reserve has room for a record's keys" {
+  expect Pool.new(1 << 20, RecordSize { streams: 2, bytes: 0 }).reserve == 24
+
+  record = RecordSize { streams: 2, bytes: 0, keys: 2, key_bytes: 100 }
+  expect Pool.new(1 << 20, record).reserve == 156
+  expect Pool.new(155, record) fails RecordTooLarge { needed: 156, capacity: 155 }
+
+  for capacity in 156..=1000 {
+    var pool = Pool.new(capacity, record)
+    while not pool.needs_flush() {
+      for _ in 0..2 {
+        expect pool.find_or_open(pool.stream_count().zero_pad(50)).is_new
+      }
+    }
+
+    expect pool.stream_count() == capacity / 156 * 2
+  }
+}
+
+fn reserve_for(streams: Size, keys: Size, key_bytes: Size) -> Int {
+  Pool.new(1 << 20, RecordSize { streams, bytes: 0, keys, key_bytes }).reserve
+}
+
+// Keys that a record can't add take no reserve.
+expect reserve_for(streams: 0, keys: 9, key_bytes: 1000) == 0
+expect reserve_for(streams: 1, keys: 0, key_bytes: 1000) == 12
+expect reserve_for(streams: 1, keys: 1 << 56, key_bytes: 1000) == 12 + 16 + 1000
+expect reserve_for(streams: 9, keys: 9, key_bytes: 0) == 9 * 12 + 16
+expect reserve_for(streams: 1 << 56, keys: 1 << 56, key_bytes: 1 << 56) fails RecordTooLarge { .. }
+
+// The most room that one stream can take for each number of bytes up to `max_added`: if it's new,
+// and if it's new or of any length. It's measured on a real stream.
+fn worst_growths(sizes: [Int], max_added: Int) -> (List<Int>, List<Int>) {
   var pool = Pool.new(1 << 16, RecordSize { streams: 0, bytes: 0 }, sizes)
   stream = pool.open()
 
@@ -130,7 +172,7 @@ fn worst_growths(sizes: [Int], max_added: Int) -> List<Int> {
     pool.append_byte(stream, 0)
   }
 
-  List.filled_by(max_added + 1, added => {
+  of_any = List.filled_by(max_added + 1, added => {
     var worst = used_at[added]
     for length in 0..=max_length {
       worst = max(worst, used_at[length + added] - used_at[length])
@@ -138,22 +180,38 @@ fn worst_growths(sizes: [Int], max_added: Int) -> List<Int> {
 
     worst
   })
+
+  (used_at[..=max_added], of_any)
 }
 
-// The most room that a record can take, over every way to share its bytes among its streams.
-fn worst_record(sizes: [Int], record: RecordSize) -> Int {
-  growths = worst_growths(sizes, record.bytes)
-  var worst = List.filled(record.bytes + 1, 0)
-  for _ in 0..record.streams {
+// The most room that some streams can take, over every way to share the bytes among them.
+fn worst_sharing(streams: [[Int]], max_bytes: Int) -> Int {
+  var worst = List.filled(max_bytes + 1, 0)
+  for growths in streams {
     before = copy worst
-    for bytes in 0..=record.bytes {
+    for bytes in 0..=max_bytes {
       for added in 0..=bytes {
         worst[bytes] = max(worst[bytes], before[bytes - added] + growths[added])
       }
     }
   }
 
-  worst[record.bytes]
+  worst[max_bytes]
+}
+
+// The most room that a record can take, with any number of new keys. Each key's stream is new, and
+// the keys differ, so only one is empty. These records are too small to run out of 1-byte keys.
+fn worst_record(sizes: [Int], record: RecordSize) -> Int {
+  (of_new, of_any) = worst_growths(sizes, record.bytes)
+  var streams = List.filled(record.streams, of_any[..])
+  var worst = worst_sharing(streams, record.bytes)
+  for keys in 1..=record.keys {
+    if keys > record.streams or keys - 1 > record.key_bytes { break }
+    streams[keys - 1] = of_new
+    worst = max(worst, worst_sharing(streams, record.bytes) + 16 * keys + record.key_bytes)
+  }
+
+  worst
 }
 
 type Small = u8 where it <= 40
@@ -167,6 +225,8 @@ test "the reserve covers the worst record, and is at most three times that" (
   stretches: Stretches,
   streams: Small,
   bytes: Small,
+  keys: Small,
+  key_bytes: u8,
 ) {
   var sizes = List<Int>(), size = 5
   for stretch in stretches {
@@ -174,7 +234,8 @@ test "the reserve covers the worst record, and is at most three times that" (
     sizes.grow_by(1 + stretch.repeats, size)
   }
 
-  record = RecordSize { streams, bytes }
-  worst = worst_record(sizes, record)
-  expect worst <= Pool.new(1 << 16, record, sizes).reserve <= 3 * worst
+  for record in [RecordSize { streams, bytes }, RecordSize { streams, bytes, keys, key_bytes }] {
+    worst = worst_record(sizes, record)
+    expect worst <= Pool.new(1 << 16, record, sizes).reserve <= 3 * worst
+  }
 }
