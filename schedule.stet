@@ -149,6 +149,11 @@ pub fn Schedule.steps_within(self, room: Size, max_size: u8) -> Size {
   steps
 }
 
+// Returns how many such steps have room for `size` bytes between them.
+pub fn Schedule.steps_to_cover(self, size: Int, max_size: u8) -> Int {
+  size.ceil_div(Int(@bound_for(RecordSize { streams: 1, bytes: max_size }, 0)))
+}
+
 // Enough room for one such step.
 pub spec fn Schedule.step_size(self, max_size: u8) -> Int {
   claim result >= cursor_size + @sizes[0]

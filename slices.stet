@@ -244,6 +244,11 @@ fn Pool.room_to_open(self, key: [u8]) -> Int {
   key_overhead + key.size + cursor_size + @schedule.sizes[0]
 }
 
+// How many of the steps that `steps_before_flush` counts a new key is worth.
+internal fn Pool.steps_to_open(self, key: [u8], max_size: u8) -> Int {
+  @schedule.steps_to_cover(@room_to_open(key), max_size)
+}
+
 // Returns a key's stream, if the batch has that key.
 pub inline fn Pool.find(self, key: [u8]) -> Stream? {
   Stream { id: @first_id + try @keys.find(@memory, key) }

@@ -9,7 +9,7 @@
 import leb128
 import ./batch { Batch, Step }
 import ./reserve
-import ./slices { Full, Pool, Stream }
+import ./slices { Found, Full, Pool, Stream }
 
 const slot_count = 4096
 
@@ -26,8 +26,8 @@ type Payload = byte(u8) | varint(u64) | run(Slots, Slots)
 
 data Append { number: u32 = 0, payload: Payload = :byte(0) }
 
-// Appends take slots from the bottom. Opens and the bytes of runs take them from the top, by
-// lowering `limit`.
+// Appends take slots from the bottom. Opens, new keys and the bytes of runs take them from the top,
+// by lowering `limit`.
 pub unique type Writer {
   internal readonly target: Pool,
   count: Size = 0,
@@ -106,6 +106,22 @@ pub inline fn Writer.open(edit self) -> Stream fails Full {
   proof @target.batch().open_first(steps_of(@appends[..@count], @runs))
   @limit -= 1
   @target.open()
+}
+
+// Keys are never queued, so the pool already has them all.
+pub inline fn Writer.find(self, key: [u8]) -> Stream? { @target.find(key) }
+
+pub inline fn Writer.find_or_open(edit self, key: [u8]) -> Found fails Full {
+  if @find(key) is some(stream) { return Found { stream, is_new: false } }
+  Found { stream: @open_with_key(key), is_new: true }
+}
+
+fn Writer.open_with_key(edit self, key: [u8]) -> Stream fails Full {
+  slots = @target.steps_to_open(key, slot_size)
+  if slots > @limit - @count { return @directly((edit pool) => pool.open_with_key(key)) }
+
+  @limit -= slots
+  @target.open_with_key(key)
 }
 
 pub inline fn Writer.append_byte(edit self, stream: Stream, byte: u8) fails Full {

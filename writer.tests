@@ -16,16 +16,31 @@ fn succeeded<E>(call: fn() fails E) -> Bool {
   true
 }
 
+fn listed(pool: Pool) -> List<Int> { pool.streams_by_key().map(stream => pool.number_of(stream)) }
+
+fn compare_key(edit writer: Writer, edit direct: Pool, key: [u8]) {
+  expect writer.find(key).map(stream => writer.number_of(stream))
+    == direct.find(key).map(stream => direct.number_of(stream))
+
+  found = some(writer.find_or_open(key)) catch _ { none }
+  expected = some(direct.find_or_open(key)) catch _ { none }
+  expect found.map(answer => (writer.number_of(answer.stream), answer.is_new))
+    == expected.map(answer => (direct.number_of(answer.stream), answer.is_new))
+}
+
 fn expect_same(pool: Pool, direct: Pool) {
   expect pool.used == direct.used and pool.stream_count() == direct.stream_count()
   for number in 0..direct.stream_count() {
     expect pool.read(pool.stream(number)) == direct.read(direct.stream(number))
+    expect pool.key_of(pool.stream(number)) == direct.key_of(direct.stream(number))
   }
+
+  expect listed(pool) == listed(direct)
 }
 
 // Gives a writer and a pool the same random steps. They ignore a request for a flush for a while,
 // so that the pool runs out.
-fn compare(capacity: Int, sizes: [Int], steps: Int, seed: u64) {
+fn compare(capacity: Int, sizes: [Int], steps: Int, seed: u64, has_keys: Bool) {
   record = RecordSize { streams: 1, bytes: 10 }
   var direct = Pool.new(capacity, record, sizes), rng = random.new(seed)
   var writer = Writer.new(Pool.new(capacity, record, sizes))
@@ -54,6 +69,14 @@ fn compare(capacity: Int, sizes: [Int], steps: Int, seed: u64) {
       }
     }
 
+    if has_keys and rng.below(6) == 0 {
+      compare_key(
+        edit writer,
+        edit direct,
+        List.filled(rng.below(1 << rng.below(9)), u8(rng.below(2))),
+      )
+    }
+
     expect writer.needs_flush() == direct.needs_flush()
     if direct.needs_flush() and rng.below(30) == 0 {
       expect_same(writer.pool(), direct)
@@ -66,12 +89,13 @@ fn compare(capacity: Int, sizes: [Int], steps: Int, seed: u64) {
 }
 
 test "a writer agrees with its pool as that fills and runs out" (spare: u8, seed: u64) {
-  for sizes in schedules { compare(1100 + 10 * Int(spare), sizes, 600, seed) }
+  has_keys = each(false, true)
+  for sizes in schedules { compare(1100 + 10 * Int(spare), sizes, 600, seed, has_keys) }
 }
 
 test "a writer agrees with its pool when its queue fills many times" {
   set_time_limit(120s)  // It's slow with `--coverage`, which checks the claims at each call.
-  compare(5 << 20, schedules[each(0..schedules.size)], 5 * slot_count, 1)
+  compare(5 << 20, schedules[each(0..schedules.size)], 5 * slot_count, 1, each(false, true))
 }
 
 test "appends wait in the queue until the pool is lent" {
@@ -83,6 +107,48 @@ test "appends wait in the queue until the pool is lent" {
   writer.append(stream, "ab")
   expect writer.target.read(stream).is_empty()
   expect writer.pool().read(stream) == [0xac, 2, 0, 'a', 'b']
+}
+
+test "asking, looking up and numbering leave the queue as it is" {
+  var writer = writer_of(1 << 20)
+  mill = writer.find_or_open("Mill").stream
+  writer.append_varint(mill, 300)
+  expect writer.find_or_open("Mill") == Found { stream: mill, is_new: false }
+  lane = writer.find_or_open("Lane").stream
+  expect writer.find("Road") is none and writer.number_of(lane) == 1
+  expect writer.target.read(mill).is_empty()
+
+  pool = writer.pool()
+  expect pool.streams_by_key() == [lane, mill] and codec.hex(pool.read(mill)) == "ac02"
+}
+
+test "a long key doesn't empty a queue whose pool has room for it" {
+  var writer = writer_of(2 << 20)
+  stream = writer.open()
+  writer.append_byte(stream, 1)
+  expect writer.find_or_open(List.filled(1_000_000, u8(0))).is_new
+  expect writer.target.read(stream).is_empty()
+}
+
+test "a new key takes the last slot, and an old one needs none" {
+  var writer = writer_of(1 << 20)
+  mill = writer.find_or_open("Mill").stream
+  while writer.count < writer.limit - 1 { writer.append_byte(mill, 0) }
+  expect writer.find_or_open("Lane").is_new and writer.count == writer.limit
+  expect not writer.find_or_open("Mill").is_new and writer.find("Road") is none
+  expect writer.target.read(mill).is_empty()
+}
+
+test "a key can't take the room that a queued append needs" {
+  var writer = writer_of(10_000)
+  stream = writer.open()
+  writer.append(stream, "12345678")
+  expect writer.target.read(stream).is_empty()
+
+  // The stream takes 28 bytes once its append is made, and so does a key besides its own.
+  expect writer.find_or_open(List.filled(10_000 - 56 + 1, u8(0))) fails Full {}
+  expect writer.find_or_open(List.filled(10_000 - 56, u8(0))).is_new
+  expect writer.pool().read(stream) == "12345678".bytes and writer.pool().room() == 0
 }
 
 test "a varint of any size waits in a queue that has room for it" {

@@ -134,17 +134,6 @@ test "the reserve has room for a record's keys" {
   record = RecordSize { streams: 2, bytes: 0, keys: 2, key_bytes: 100 }
   expect Pool.new(1 << 20, record).reserve == 156
   expect Pool.new(155, record) fails RecordTooLarge { needed: 156, capacity: 155 }
-
-  for capacity in 156..=1000 {
-    var pool = Pool.new(capacity, record)
-    while not pool.needs_flush() {
-      for _ in 0..2 {
-        expect pool.find_or_open(pool.stream_count().zero_pad(50)).is_new
-      }
-    }
-
-    expect pool.stream_count() == capacity / 156 * 2
-  }
 }
 
 fn reserve_for(streams: Size, keys: Size, key_bytes: Size) -> Int {

@@ -1,63 +1,98 @@
 // A key finds its stream, until its batch is released.
 import codec
-import slices { Found, Full, Pool, RecordSize, Stream }
+import slices { Found, Full, Pool, RecordSize, Stream, Writer }
 
-fn pool_of(capacity: Int = 1 << 20, sizes: [Int] = slices.default_schedule) -> Pool {
-  Pool.new(capacity, RecordSize { streams: 0, bytes: 0 }, sizes)
+// Makes its calls through a Writer, or else straight to that Writer's pool.
+type Caller { writer: Writer, is_direct: Bool }
+
+fn each_caller(
+  capacity: Int = 1 << 20,
+  sizes: [Int] = slices.default_schedule,
+  record: RecordSize = RecordSize { streams: 0, bytes: 0 },
+) -> Caller {
+  Caller { writer: Writer.new(Pool.new(capacity, record, sizes)), is_direct: each(true, false) }
 }
 
-fn open_new(edit pool: Pool, key: [u8]) -> Stream {
-  Found { stream, is_new } = pool.find_or_open(key)
+fn Caller.pool(edit self) -> edit Pool { @writer.pool() }
+
+fn Caller.open(edit self) -> Stream {
+  if @is_direct { @pool().open() } else { @writer.open() }
+}
+
+fn Caller.append(edit self, stream: Stream, bytes: [u8]) {
+  if @is_direct { @pool().append(stream, bytes) } else { @writer.append(stream, bytes) }
+}
+
+fn Caller.find(edit self, key: [u8]) -> Stream? {
+  if @is_direct { @pool().find(key) } else { @writer.find(key) }
+}
+
+fn Caller.find_or_open(edit self, key: [u8]) -> Found {
+  if @is_direct { @pool().find_or_open(key) } else { @writer.find_or_open(key) }
+}
+
+fn Caller.number_of(edit self, stream: Stream) -> Int {
+  if @is_direct { @pool().number_of(stream) } else { @writer.number_of(stream) }
+}
+
+fn Caller.open_new(edit self, key: [u8]) -> Stream {
+  Found { stream, is_new } = @find_or_open(key)
   expect is_new
   stream
 }
 
 test "a key gives the same stream until a release, and then a new one" {
-  var pool = pool_of()
-  mill = open_new(edit pool, "Mill")
-  expect pool.number_of(mill) == 0 and pool.used == 32
-  plain = pool.open()
-  expect pool.number_of(plain) == 1 and pool.used == 44
-  lane = open_new(edit pool, "Lane")
-  expect pool.number_of(lane) == 2 and pool.used == 76
+  var caller = each_caller()
+  mill = caller.open_new("Mill")
+  expect caller.number_of(mill) == 0 and caller.pool().used == 32
+  plain = caller.open()
+  expect caller.number_of(plain) == 1 and caller.pool().used == 44
+  lane = caller.open_new("Lane")
+  expect caller.number_of(lane) == 2 and caller.pool().used == 76
 
-  pool.append(mill, "12")
-  expect pool.find_or_open("Mill") == Found { stream: pool.stream(0), is_new: false }
-  expect pool.chunks(mill).map(chunk => chunk.utf8_lossy()) == ["12"]
-  expect pool.find("Mill") == mill
-  for key in ["mill", "Mil", "Mills"] { expect pool.find(key) is none }
-  expect pool.stream_count() == 3 and pool.used == 76
-  expect pool.key_of(lane) == "Lane".bytes and pool.key_of(plain) is none
+  caller.append(mill, "12")
+  expect caller.find_or_open("Mill") == Found { stream: mill, is_new: false }
+  expect caller.pool().chunks(mill).map(chunk => chunk.utf8_lossy()) == ["12"]
+  expect caller.find("Mill") == mill
+  for key in ["mill", "Mil", "Mills"] { expect caller.find(key) is none }
+  expect caller.pool().stream_count() == 3 and caller.pool().used == 76
+  expect caller.pool().key_of(lane) == "Lane".bytes and caller.pool().key_of(plain) is none
 
-  pool.release()
-  expect pool.used == 0 and pool.streams_by_key().is_empty() and pool.find("Mill") is none
-  again = open_new(edit pool, "Mill")
-  expect pool.number_of(again) == 0 and pool.read(again).is_empty() and again != mill
+  caller.pool().release()
+  expect caller.pool().used == 0
+    and caller.pool().streams_by_key().is_empty()
+    and caller.find("Mill") is none
+  again = caller.open_new("Mill")
+  expect caller.number_of(again) == 0 and caller.pool().read(again).is_empty() and again != mill
 }
 
 test "a key that doesn't fit leaves nothing, and a full pool still finds its keys" {
-  var pool = pool_of(100, [8])
-  mill = open_new(edit pool, "Mill")
-  _ = open_new(edit pool, "Lane")
-  expect pool.used == 64
+  var caller = each_caller(100, [8])
+  mill = caller.open_new("Mill")
+  _ = caller.open_new("Lane")
+  expect caller.pool().used == 64
 
-  expect pool.find_or_open("Churchway") fails Full {}
-  expect pool.find("Churchway") is none and pool.stream_count() == 2 and pool.used == 64
+  expect caller.find_or_open("Churchway") fails Full {}
+  expect caller.find("Churchway") is none
+    and caller.pool().stream_count() == 2
+    and caller.pool().used == 64
 
-  row = open_new(edit pool, "Mill Row")
-  expect pool.number_of(row) == 2 and pool.room() == 0
-  expect pool.find_or_open("Mill") == Found { stream: mill, is_new: false }
-  expect pool.find_or_open("") fails Full {}
+  row = caller.open_new("Mill Row")
+  expect caller.number_of(row) == 2 and caller.pool().room() == 0
+  expect caller.find_or_open("Mill") == Found { stream: mill, is_new: false }
+  expect caller.find_or_open("") fails Full {}
 }
 
 test "keys are still found as the table grows, among streams that have none" {
-  var pool = pool_of()
+  var caller = each_caller()
   for count in [3000, 5, 200] {
     for i in 0..count {
-      pool.append(open_new(edit pool, "key {i}"), "bytes of {i}")
-      _ = pool.open()
+      stream = caller.open_new("key {i}")
+      caller.append(stream, "bytes of {i}")
+      _ = caller.open()
     }
 
+    edit pool = caller.pool()
     for i in 0..count {
       stream = pool.stream(2 * i)
       expect pool.find("key {i}") == stream and pool.key_of(stream) == "key {i}".bytes
@@ -74,15 +109,29 @@ fn listed(pool: Pool) -> List<Int> { pool.streams_by_key().map(stream => pool.nu
 fn bytes_of(hex: Str) -> List<u8> { codec.from_hex(hex) else panic("the test's hex is valid") }
 
 test "keys are listed by their bytes, and a shorter one first" {
-  var pool = pool_of()
-  _ = pool.open()
+  var caller = each_caller()
+  _ = caller.open()
   for hex in ["ff", "6100", "", "62", "61", "00", "80", "610000"] {
-    _ = open_new(edit pool, bytes_of(hex))
+    _ = caller.open_new(bytes_of(hex))
   }
 
-  expect pool.used == 246 and listed(pool) == [3, 6, 5, 2, 8, 4, 7, 1]
+  expect caller.pool().used == 246 and listed(caller.pool()) == [3, 6, 5, 2, 8, 4, 7, 1]
+  pool = caller.pool()
   expect pool.key_of(pool.stream(3)) == "".bytes and pool.key_of(pool.stream(0)) is none
 
-  _ = open_new(edit pool, bytes_of("6101"))
-  expect listed(pool) == [3, 6, 5, 2, 8, 9, 4, 7, 1]
+  _ = caller.open_new(bytes_of("6101"))
+  expect listed(caller.pool()) == [3, 6, 5, 2, 8, 9, 4, 7, 1]
+}
+
+test "a record of the largest keys fits until a flush is requested" {
+  record = RecordSize { streams: 2, bytes: 0, keys: 2, key_bytes: 100 }
+  capacity = each(156..=1000)
+  var caller = each_caller(capacity, record: record), count = 0
+  while not caller.writer.needs_flush() {
+    _ = caller.open_new(count.zero_pad(50))
+    _ = caller.open_new((count + 1).zero_pad(50))
+    count += 2
+  }
+
+  expect count == capacity / 156 * 2
 }
