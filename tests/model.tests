@@ -3,7 +3,10 @@
 import leb128
 import slices { Pool, RecordSize, Stream }
 
-type Model { capacity: Int, sizes: List<Int>, streams: List<List<u8>> = [] }
+data Entry { bytes: List<u8>, number: Int }
+
+// The keys are kept in order.
+type Model { capacity: Int, sizes: List<Int>, streams: List<List<u8>> = [], keys: List<Entry> = [] }
 
 // How many of a stream's bytes each of its slices holds. A slice gives up one byte for its marker
 // if it's the last, and otherwise four for its link.
@@ -27,12 +30,34 @@ fn Model.cost(self, length: Int) -> Int {
   total
 }
 
-fn Model.used(self) -> Int { @streams.sum(bytes => @cost(bytes.size)) }
+fn Model.used(self) -> Int {
+  @streams.sum(bytes => @cost(bytes.size)) + @keys.sum(key => key.bytes.size + 16)
+}
 
 fn Model.open(edit self) -> Bool {
   if @used() + @cost(0) > @capacity { return false }
   @streams.push([])
   true
+}
+
+fn Model.find(self, bytes: [u8]) -> Int? { @keys.first_where(key => key.bytes == bytes)?.number }
+
+// Returns the key's number and whether it's new, or none if it doesn't fit.
+fn Model.ask(edit self, bytes: [u8]) -> (Int, Bool)? {
+  if @find(bytes) is some(number) { return (number, false) }
+  if @used() + bytes.size + 16 + @cost(0) > @capacity { return none }
+  number = @streams.size
+  @streams.push([])
+  @keys.insert(@keys.count(key => comes_before(key.bytes, bytes)), Entry { bytes, number })
+  (number, true)
+}
+
+fn comes_before(a: [u8], b: [u8]) -> Bool {
+  for i in 0..min(a.size, b.size) {
+    if a[i] != b[i] { return a[i] < b[i] }
+  }
+
+  a.size < b.size
 }
 
 fn Model.append(edit self, number: Int, bytes: [u8]) -> Bool {
@@ -42,8 +67,25 @@ fn Model.append(edit self, number: Int, bytes: [u8]) -> Bool {
   true
 }
 
-// A step's first number picks one of the streams that are open.
-type Step = open | release | byte(u8, u8) | bytes(u8, List<u8>) | zeros(u8, u8) | varint(u8, u64)
+// A step's first number picks one of the streams that are open. `ask_alike` asks for a key
+// that's much like that stream's.
+type Step =
+  | open
+  | release
+  | byte(u8, u8)
+  | bytes(u8, List<u8>)
+  | zeros(u8, u8)
+  | varint(u8, u64)
+  | ask(List<u8>)
+  | ask_alike(u8, Change)
+
+type Change = same | longer(u8) | shorter | last_byte(u8)
+
+fn changed(take key: List<u8>, change: Change) -> List<u8> {
+  if change is :shorter | :last_byte(_) { _ = key.pop() }
+  if change is :longer(byte) | :last_byte(byte) { key.push(byte) }
+  key
+}
 
 // Slices are small, so that most steps are near the end of one.
 type Growth = u8 where it <= 12
@@ -58,6 +100,14 @@ fn succeeded<E>(call: fn() fails E) -> Bool {
   true
 }
 
+fn compare_ask(edit pool: Pool, edit model: Model, edit streams: List<Stream>, key: [u8]) {
+  expect pool.find(key).map(stream => pool.number_of(stream)) == model.find(key)
+
+  found = some(pool.find_or_open(key)) catch _ { none }
+  expect found.map(answer => (pool.number_of(answer.stream), answer.is_new)) == model.ask(key)
+  if found is some(answer) and answer.is_new { streams.push(answer.stream) }
+}
+
 fn compare(capacity: Int, sizes: [Int], steps: [Step]) {
   var pool = Pool.new(capacity, RecordSize { streams: 0, bytes: 0 }, sizes)
   var model = Model { capacity, sizes }, streams = List<Stream>()
@@ -68,7 +118,8 @@ fn compare(capacity: Int, sizes: [Int], steps: [Step]) {
         pool.release()
         expect streams.all(stream => not pool.has(stream))
         streams = [pool.open()]
-        model.streams = [[]]
+        expect model.keys.all(key => pool.find(key.bytes) is none)
+        (model.streams, model.keys) = ([[]], [])
       }
       :byte(pick, byte) => {
         number = Int(pick) % streams.size
@@ -91,10 +142,19 @@ fn compare(capacity: Int, sizes: [Int], steps: [Step]) {
         expect succeeded(() => pool.append_varint(streams[number], n))
           == model.append(number, bytes)
       }
+      :ask(key) => compare_ask(edit pool, edit model, edit streams, key)
+      :ask_alike(pick, change) => {
+        key = changed(pool.key_of(streams[Int(pick) % streams.size]) else [], change)
+        compare_ask(edit pool, edit model, edit streams, key)
+      }
     }
 
     expect pool.used == model.used() and pool.stream_count() == model.streams.size
+    expect pool.streams_by_key() == model.keys.map(key => streams[key.number])
+    expect model.keys.all(key => pool.find(key.bytes) == streams[key.number])
     for number, bytes in model.streams {
+      expect pool.key_of(streams[number])
+        == model.keys.first_where(key => key.number == number).map(key => key.bytes[..])
       expect pool.stream(number) == streams[number] and pool.number_of(streams[number]) == number
       pool.prefetch(streams[number])
       expect pool.read(streams[number]) == bytes
