@@ -1,6 +1,6 @@
 // The plain version of a pool, with a list for each stream. Claims are stated in its terms, and
 // none of it is built.
-import ./schedule { RecordSize, Schedule, cursor_size, link_size, moved_size }
+import ./schedule { RecordSize, Schedule, cursor_size, key_overhead, link_size, moved_size }
 
 pub spec type Batch {
   internal plan: Schedule,
@@ -8,6 +8,7 @@ pub spec type Batch {
   pub largest_record: RecordSize,
   pub first_serial: Int = 0,  // How many streams the earlier batches had.
   pub streams: List<List<u8>> = [],
+  pub keys: List<List<u8>?> = [],  // Each stream's key, as far as the last stream that has one.
 }
 
 // The total size of the slices, from one at `level` on, that `length` bytes are kept in. A slice
@@ -56,7 +57,46 @@ pub spec fn footprint(plan: Schedule, length: Int) -> Int {
   cursor_size + slices_for(plan, 0, length)
 }
 
-pub spec fn Batch.used(self) -> Int { @streams.sum(bytes => footprint(@plan, bytes.size)) }
+pub spec fn key_count(keys: [List<u8>?]) -> Int { keys.count(key => key is not none) }
+
+pub spec fn key_bytes(keys: [List<u8>?]) -> Int {
+  keys.sum(key => if key is some(bytes) { bytes.size } else { 0 })
+}
+
+pub spec fn are_distinct(keys: [List<u8>?]) -> Bool {
+  opaque
+
+  every b in 0..keys.size {
+    every a in 0..b { keys[a] is none or keys[a] != keys[b] }
+  }
+}
+
+// Whether both are keys, and the first comes before the second.
+pub spec fn is_before(first: List<u8>?, second: List<u8>?) -> Bool {
+  first is some(a) and second is some(b) and a.less(b)
+}
+
+// Gives a key to a stream that comes after all those that have one.
+pub spec fn with_key(keys: [List<u8>?], number: Int, key: [u8]) -> List<List<u8>?> {
+  opaque
+
+  decreases number - keys.size
+
+  claim result.size == max(keys.size, number) + 1 and result[result.size - 1] == some(key)
+  claim every i in 0..result.size - 1 {
+    result[i] == if i < keys.size { keys[i] } else { none }
+  }
+
+  claim key_count(result) == key_count(keys) + 1 and key_bytes(result) == key_bytes(keys) + key.size
+
+  if keys.size < number { with_key(keys + [none], number, key) } else { keys + [some(key)] }
+}
+
+pub spec fn Batch.used(self) -> Int {
+  @streams.sum(bytes => footprint(@plan, bytes.size))
+    + key_overhead * key_count(@keys)
+    + key_bytes(@keys)
+}
 
 pub spec fn Batch.fits(self) -> Bool { @used() <= @capacity }
 
@@ -75,6 +115,25 @@ pub spec fn Batch.opened(self) -> Batch {
   claim result.used() == @used() + cursor_size + @plan.sizes[0]
 
   Batch { ..self, streams: @streams + [[]] }
+}
+
+pub spec fn Batch.key_of(self, number: Int) -> List<u8>? {
+  if 0 <= number < @keys.size { @keys[number] } else { none }
+}
+
+pub spec fn Batch.has_key(self, key: [u8]) -> Bool { @keys.has(some(key)) }
+
+// Opens a stream for a key, unless the batch has that key.
+pub spec fn Batch.asked(self, key: [u8]) -> Batch {
+  claim result.used()
+    == @used()
+      + if @has_key(key) { 0 } else { key.size + key_overhead + cursor_size + @plan.sizes[0] }
+
+  if @has_key(key) {
+    self
+  } else {
+    Batch { ..@opened(), keys: with_key(@keys, @streams.size, key) }
+  }
 }
 
 pub spec fn Batch.appended(self, number: Int, bytes: [u8]) -> Batch {
@@ -96,15 +155,15 @@ internal proof fn Batch.appends_join(self, number: Int, bytes: [u8], middle: Int
 }
 
 pub spec fn Batch.released(self) -> Batch {
-  Batch { ..self, first_serial: @first_serial + @streams.size, streams: [] }
+  Batch { ..self, first_serial: @first_serial + @streams.size, streams: [], keys: [] }
 }
 
 // An append names its stream by number.
-pub spec type Step = open | append(Int, List<u8>)
+pub spec type Step = open | ask(List<u8>) | append(Int, List<u8>)
 
 internal spec fn Batch.allows(self, step: Step) -> Bool {
   match step {
-    :open => true
+    :open | :ask(_) => true
     :append(number, _) => @has(number)
   }
 }
@@ -113,6 +172,7 @@ internal spec fn Batch.allows(self, step: Step) -> Bool {
 internal spec fn Batch.with_step(self, step: Step) -> Batch {
   match step {
     :open => @opened()
+    :ask(key) => @asked(key)
     :append(number, bytes) => if @has(number) { @appended(number, bytes) } else { self }
   }
 }
@@ -120,7 +180,7 @@ internal spec fn Batch.with_step(self, step: Step) -> Batch {
 internal spec fn Batch.with_steps(self, steps: [Step]) -> Batch {
   decreases steps.size
 
-  claim result == Batch { ..self, streams: result.streams }
+  claim result == Batch { ..self, streams: result.streams, keys: result.keys }
   claim result.streams.size >= @streams.size and result.used() >= @used()
 
   last = steps.last() else return self
@@ -139,14 +199,15 @@ internal proof fn Batch.first_steps(self, steps: [Step], count: Int) {
 }
 
 // It makes no difference whether a stream is opened before or after appends to the others.
-internal proof fn Batch.open_first(self, steps: [Step]) {
-  require every step in steps { step is not :open and @allows(step) }
+internal proof fn Batch.open_first(self, opening: Step, steps: [Step]) {
+  require opening is not :append(_, _)
+  require every step in steps { step is :append(_, _) and @allows(step) }
   decreases steps.size
 
-  claim @with_steps(steps).streams.size == @streams.size
-  claim @opened().with_steps(steps) == @with_steps(steps).opened()
+  claim @with_steps(steps).streams.size == @streams.size and @with_steps(steps).keys == @keys
+  claim @with_step(opening).with_steps(steps) == @with_steps(steps).with_step(opening)
 
-  if steps.size > 0 { @open_first(steps[..steps.size - 1]) }
+  if steps.size > 0 { @open_first(opening, steps[..steps.size - 1]) }
 }
 
 internal spec fn Batch.length(self, number: Int) -> Int {
@@ -154,12 +215,18 @@ internal spec fn Batch.length(self, number: Int) -> Int {
 }
 
 // Whether some steps make a record that's within the limits: they open or append to at most that
-// many different streams, and append at most that many bytes in all.
+// many different streams, and append at most that many bytes in all. Only the keys that are new
+// count toward the limits on keys, and each of those opens a stream.
 internal spec fn Batch.permits(self, steps: [Step]) -> Bool {
+  keys = @with_steps(steps).keys
+  new_keys = key_count(keys) - key_count(@keys)
   steps.count(step => step is :open)
+        + new_keys
         + range_list(0, @streams.size).count(number => steps.any(step => step.appends_to(number)))
       <= @largest_record.streams
     and steps.sum(step => step.size()) <= @largest_record.bytes
+    and new_keys <= @largest_record.keys
+    and key_bytes(keys) - key_bytes(@keys) <= @largest_record.key_bytes
 }
 
 pub spec fn Step.appends_to(self, number: Int) -> Bool { self is :append(to, _) and to == number }

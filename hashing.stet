@@ -12,15 +12,48 @@ pub fn Hasher.new(seed: u64) -> Hasher {
 }
 
 pub inline fn Hasher.hash(self, key: [u8]) -> u64 {
+  claim result == @hash_of(key)
+  claim terminates
+
   var state = @first_secret, rest = key
   while rest.size > block_size {
-    state = fold(rest.load_le64(0) ^ state, rest.load_le64(8) ^ @second_secret)
+    invariant @absorbed(state, rest) == @absorbed(@first_secret, key)
+
+    state = @with_block(state, rest[..block_size])
     rest = rest[block_size..]
   }
 
-  (front, back) = last_words(rest)
-  fold(fold(front ^ state, back ^ @second_secret) ^ u64(key.size), splitmix.increment)
+  finished(@with_last_block(state, rest), u64(key.size))
 }
+
+// The hash without its loop, for proofs. They only need to know that a key always has the same one.
+pub spec fn Hasher.hash_of(self, key: [u8]) -> u64 {
+  opaque
+
+  finished(@absorbed(@first_secret, key), u64.wrap(key.size))
+}
+
+spec fn Hasher.absorbed(self, state: u64, rest: [u8]) -> u64 {
+  decreases rest.size
+
+  if rest.size <= block_size { return @with_last_block(state, rest) }
+  @absorbed(@with_block(state, rest[..block_size]), rest[block_size..])
+}
+
+inline fn Hasher.with_block(self, state: u64, block: [u8]) -> u64 {
+  proved require block.size == block_size
+
+  fold(block.load_le64(0) ^ state, block.load_le64(8) ^ @second_secret)
+}
+
+inline fn Hasher.with_last_block(self, state: u64, block: [u8]) -> u64 {
+  proved require block.size <= block_size
+
+  (front, back) = last_words(block)
+  fold(front ^ state, back ^ @second_secret)
+}
+
+inline fn finished(state: u64, size: u64) -> u64 { fold(state ^ size, splitmix.increment) }
 
 // Returns two words that have all of a block's bytes between them, and may have some twice. From
 // 4 bytes up it has no branch on the size, which would be hard to predict.

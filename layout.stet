@@ -1,9 +1,10 @@
 // Where a batch's bytes are in a pool's memory, and why no write disturbs another stream. This is
 // only for proofs. A pool keeps a Layout beside its real fields, and each of its changes is one of
 // the steps here, which keep a layout sound.
-import ./batch { Batch, slices_for }
+import ./batch { Batch, slices_for, with_key }
+import ./keys { are_stored, header_size, is_stored }
 import ./schedule { Schedule, link_size, max_capacity, moved_size }
-import ./words { are_zeros, is_written, word_size }
+import ./words { are_zeros, is_changed_within, is_written, word_size }
 
 pub spec data Layout {
   batch: Batch,
@@ -11,6 +12,7 @@ pub spec data Layout {
   next_slice: Int = 0,
   chains: List<List<Int>> = [],  // Where each of a stream's slices starts.
   cursors: List<Int> = [],
+  key_starts: List<Int> = [],
 }
 
 // A stream's number, and a position in its chain.
@@ -43,7 +45,7 @@ pub spec fn Layout.home(self, number: Int) -> Int {
   @batch.capacity - (number + 1) * @batch.plan.sizes[0]
 }
 
-// The bytes from `next_slice` to here are in no slice.
+// The bytes from `next_slice` to here are in no slice or key.
 pub spec fn Layout.gap_end(self) -> Int { @home(@chains.size - 1) }
 
 pub spec fn Layout.has_slice(self, number: Int, i: Int) -> Bool {
@@ -57,6 +59,102 @@ pub spec fn Layout.is_sound(self) -> Bool {
     and are_zeros(@memory, @next_slice, @gap_end())
     and are_zeros(@memory, @batch.capacity, @memory.size)
     and @has_chains()
+    and @key_starts.size == @batch.keys.size <= @chains.size
+    and @has_keys()
+}
+
+pub spec fn Layout.has_keys(self) -> Bool {
+  opaque
+
+  every number in 0..@key_starts.size { @keeps_key(number) }
+}
+
+// A stream's key is on the near side of the gap, and in no slice.
+spec fn Layout.keeps_key(self, number: Int) -> Bool {
+  opaque
+
+  require 0 <= number < @key_starts.size
+
+  key = @batch.key_of(number) else return true
+  start = @key_starts[number]
+  is_stored(@memory, start, key)
+    and start + key.size <= @next_slice
+    and every other in 0..@chains.size {
+      every i in 0..@chains[other].size { @misses(other, i, start - header_size, start + key.size) }
+    }
+}
+
+// A slice has none of the bytes from `start` to `end`.
+spec fn Layout.misses(self, number: Int, i: Int, start: Int, end: Int) -> Bool {
+  require @has_slice(number, i)
+
+  end <= @chains[number][i] or @chains[number][i] + size_at(@batch.plan, i) <= start
+}
+
+// All that a search for a key has to know.
+pub proof fn Layout.read_keys(self) {
+  require @is_sound()
+
+  claim are_stored(@memory, @key_starts, @batch.keys)
+
+  unfold @has_keys()
+  prove every number in 0..@key_starts.size {
+    if @batch.keys[number] is some(key) { is_stored(@memory, @key_starts[number], key) }
+  } by {
+    unfold @keeps_key(number)
+  }
+}
+
+// Below the gap, a step writes only in this stream's last slice, and any new slice was in the gap.
+spec fn is_clear_of_keys(before: Layout, after: Layout, number: Int) -> Bool {
+  last = before.last(number)
+  after.batch.plan == before.batch.plan
+    and after.memory.size == before.memory.size
+    and after.next_slice >= before.next_slice
+    and (every at in 0..min(before.next_slice, before.memory.size) {
+      after.memory[at] == before.memory[at]
+        or (before.has_slice(number, last) and not before.misses(number, last, at, at + 1))
+    })
+    and every other in 0..after.chains.size {
+      every i in 0..after.chains[other].size {
+        after.chains[other][i] >= before.next_slice
+          or (before.has_slice(other, i) and after.chains[other][i] == before.chains[other][i])
+      }
+    }
+}
+
+proof fn still_keeps_key(before: Layout, after: Layout, written: Int, number: Int) {
+  require before.has_keys(), is_clear_of_keys(before, after, written)
+  require 0 <= number < before.key_starts.size, number < after.key_starts.size
+  require after.key_starts[number] == before.key_starts[number]
+  require after.batch.key_of(number) == before.batch.key_of(number)
+
+  claim after.keeps_key(number)
+
+  unfold before.has_keys()
+  unfold before.keeps_key(number)
+  unfold after.keeps_key(number)
+  if before.batch.key_of(number) is some(key) {
+    start = before.key_starts[number]
+    prove every at in start - header_size..start + key.size {
+      after.memory[at] == before.memory[at]
+    }
+
+    prove is_stored(after.memory, start, key)
+  }
+}
+
+proof fn still_has_keys(before: Layout, after: Layout, written: Int) {
+  require before.has_keys(), is_clear_of_keys(before, after, written)
+  require after.key_starts == before.key_starts, after.batch.keys == before.batch.keys
+
+  claim after.has_keys()
+
+  prove every number in 0..after.key_starts.size { after.keeps_key(number) } by {
+    still_keeps_key(before, after, written, number)
+  }
+
+  unfold after.has_keys()
 }
 
 pub spec fn Layout.has_chains(self) -> Bool {
@@ -294,7 +392,7 @@ proof fn still_holds(before: Layout, after: Layout, number: Int, i: Int) {
 
 // A layout with no streams, in memory that's all zeros.
 pub spec fn empty(batch: Batch, memory: [u8]) -> Layout {
-  require batch.streams.size == 0, 0 <= batch.capacity <= max_capacity
+  require batch.streams.size == 0, batch.keys.size == 0, 0 <= batch.capacity <= max_capacity
   require memory.size == batch.capacity + word_size - 1, are_zeros(memory, 0, memory.size)
 
   claim result.is_sound()
@@ -312,6 +410,7 @@ pub spec fn Layout.is_partway(self, before: Layout, number: Int, bytes: [u8], re
     and rest == bytes[done..]
     and @batch == before.batch.appended(number, bytes[..done])
     and @gap_end() == before.gap_end()
+    and @key_starts == before.key_starts
     and @will_be_tight(number, rest.size)
     and every other in 0..@chains.size { other == number or @is_tight(other) }
 }
@@ -358,6 +457,50 @@ pub spec fn Layout.opened(self, memory: [u8]) -> Layout {
   }
 
   proof unfold after.has_chains()
+  proof still_has_keys(self, after, @chains.size)
+  after
+}
+
+// Gives the newest stream a key, which has been stored at the near end of the gap in `memory`.
+pub spec fn Layout.keyed(self, key: [u8], key_starts: [Int], memory: [u8]) -> Layout {
+  spec number = @chains.size - 1
+  spec start = @next_slice + header_size
+
+  require @is_sound(), @key_starts.size <= number, start + key.size <= @gap_end()
+  require is_stored(memory, start, key),
+    is_changed_within(@memory, memory, @next_slice, start + key.size)
+  require key_starts.size == number + 1,
+    key_starts[number] == start,
+    @key_starts.is_prefix_of(key_starts)
+
+  claim result.is_sound()
+
+  after = Layout {
+    ..self,
+    batch: Batch { ..@batch, keys: with_key(@batch.keys, @chains.size - 1, key) },
+    memory,
+    next_slice: @next_slice + header_size + key.size,
+    key_starts,
+  }
+
+  prove every other in 0..@chains.size {
+    every i in 0..@chains[other].size { @is_placed(other, i) and after.holds(other, i) }
+  } by {
+    @slice(other, i)
+    still_holds(self, after, other, i)
+  }
+
+  proof unfold @has_chains()
+  proof unfold after.has_chains()
+  prove every other in 0..key_starts.size { after.keeps_key(other) } by {
+    if other < @key_starts.size {
+      still_keeps_key(self, after, @chains.size, other)
+    } else {
+      unfold after.keeps_key(other)
+    }
+  }
+
+  proof unfold after.has_keys()
   after
 }
 
@@ -394,6 +537,7 @@ pub spec fn Layout.written(self, number: Int, part: [u8], memory: [u8]) -> Layou
 
   proof unfold @has_chains()
   proof unfold after.has_chains()
+  proof still_has_keys(self, after, number)
   after
 }
 
@@ -476,5 +620,6 @@ pub spec fn Layout.linked(self, number: Int, memory: [u8]) -> Layout {
   }
 
   proof unfold after.has_chains()
+  proof still_has_keys(self, after, number)
   after
 }

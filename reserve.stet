@@ -1,6 +1,6 @@
 // Proves that the reserve covers any record within the limits.
-import ./batch { Batch, Step, footprint, slices_for }
-import ./schedule { RecordSize, Schedule, cursor_size, link_size, moved_size }
+import ./batch { Batch, Step, footprint, key_bytes, key_count, slices_for }
+import ./schedule { RecordSize, Schedule, cursor_size, link_size, moved_size, room_for_keys }
 
 pub proof fn permitted_record_fits(batch: Batch, steps: [Step]) {
   require batch.permits(steps)
@@ -11,6 +11,12 @@ pub proof fn permitted_record_fits(batch: Batch, steps: [Step]) {
 
   later = batch.with_steps(steps)
   effect_of_steps(batch, steps)
+  effect_on_keys(batch, steps)
+
+  // A stream only grows if a step appends to it.
+  prove range_list(0, batch.streams.size)
+      .count(number => later.length(number) != batch.length(number))
+    <= range_list(0, batch.streams.size).count(number => steps.any(step => step.appends_to(number)))
   reserve_covers_any_record(
     batch.plan,
     batch.largest_record,
@@ -22,7 +28,11 @@ proof fn effect_of_steps(batch: Batch, steps: [Step]) {
   decreases steps.size
 
   spec later = batch.with_steps(steps)
-  claim later.streams.size == batch.streams.size + steps.count(step => step is :open)
+  claim later.streams.size
+    == batch.streams.size
+      + steps.count(step => step is :open)
+      + key_count(later.keys)
+      - key_count(batch.keys)
   claim later.streams.sum(bytes => bytes.size)
     <= batch.streams.sum(bytes => bytes.size) + steps.sum(step => step.size())
   claim every number in 0..batch.streams.size {
@@ -32,6 +42,19 @@ proof fn effect_of_steps(batch: Batch, steps: [Step]) {
   }
 
   if steps.size > 0 { effect_of_steps(batch, steps[..steps.size - 1]) }
+}
+
+// New keys are all different, so all but one of them have a byte.
+proof fn effect_on_keys(batch: Batch, steps: [Step]) {
+  decreases steps.size
+
+  spec later = batch.with_steps(steps)
+  spec count = key_count(later.keys) - key_count(batch.keys)
+  spec bytes = key_bytes(later.keys) - key_bytes(batch.keys)
+  claim 0 <= count <= bytes + Int(later.has_key([]))
+  claim bytes >= 0 and (count > 0 or bytes == 0)
+
+  if steps.size > 0 { effect_on_keys(batch, steps[..steps.size - 1]) }
 }
 
 // An append takes no more room than the steps that its bytes could be cut into.
@@ -124,7 +147,7 @@ pub proof fn reserve_covers_any_record(plan: Schedule, record: RecordSize, growt
   require growths.sum(growth => growth.count) <= record.bytes
   require are_valid(plan, growths)
 
-  claim cost(plan, growths) <= plan.reserve_for(record)
+  claim cost(plan, growths) + room_for_keys(record) <= plan.reserve_for(record)
 
   prove every split in 0..plan.sizes.size {
     cost(plan, growths) <= plan.bound_for(record, split)

@@ -151,6 +151,11 @@ pub fn Schedule.steps_within(self, room: Size, max_size: u8) -> Size {
 
 // Returns how many such steps have room for `size` bytes between them.
 pub fn Schedule.steps_to_cover(self, size: Int, max_size: u8) -> Int {
+  require size > 0
+
+  claim result > 0
+  claim (result - 1) * @step_size(max_size) < size <= result * @step_size(max_size)
+
   size.ceil_div(Int(@bound_for(RecordSize { streams: 1, bytes: max_size }, 0)))
 }
 

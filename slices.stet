@@ -24,7 +24,7 @@ must only panic explicitly
 
 import clock
 import leb128
-import ./batch { pieces }
+import ./batch { is_before, pieces }
 import ./keys { Keys }
 import ./layout { Layout, Place, is_linked, level_at }
 import ./schedule { Level, Schedule, SliceSize, cursor_size, key_overhead, link_size, moved_size }
@@ -115,7 +115,15 @@ pub unique type Pool {
   claim @layout.batch.plan == @schedule and @layout.batch.capacity == @capacity
   claim @first_id == @origin + @layout.batch.first_serial
   claim 0 <= @layout.batch.first_serial <= max_serial - @cursors.size
-  claim @used == @next_slice + @capacity - @layout.gap_end() + cursor_size * @cursors.size
+  claim @used
+    == @next_slice
+      + @capacity
+      - @layout.gap_end()
+      + cursor_size * @cursors.size
+      + (key_overhead - keys.header_size) * @keys.count
+
+  // Its table has its keys.
+  claim @keys.plain == @layout.batch.keys and @layout.key_starts == @keys.starts
 
 // Only a new pool draws a random number.
 claim never uses Random except [Pool.new]
@@ -128,6 +136,12 @@ pub spec fn Pool.bytes(self, stream: Stream) -> List<u8> {
   require @has(stream)
 
   @batch().streams[stream.id - @first_id]
+}
+
+pub spec fn Pool.key(self, stream: Stream) -> List<u8>? { @batch().key_of(stream.id - @first_id) }
+
+pub spec fn Pool.is_stream_for(self, stream: Stream, key: [u8]) -> Bool {
+  @has(stream) and @key(stream) == some(key)
 }
 
 // What the batch would be with these bytes appended, whether or not they fit.
@@ -223,19 +237,37 @@ pub fn Pool.open(edit self) -> Stream fails Full {
 // Returns a key's stream, and opens one if the batch doesn't have that key. A key that it has is
 // found even in a full pool.
 pub inline fn Pool.find_or_open(edit self, key: [u8]) -> Found fails Full {
+  spec wanted = (old self).batch().asked(key)
+  claim fails == not wanted.fits()
+  claim if succeeds { @batch() == wanted and @is_stream_for(result.stream, key) }
+  claim if succeeds { result.is_new == not (old self).batch().has_key(key) }
+  claim if fails or (old self).batch().has_key(key) { identical(self, old self) }
+
   if @find(key) is some(stream) { return Found { stream, is_new: false } }
   Found { stream: @open_with_key(key), is_new: true }
 }
 
 // Starts an empty stream with a key that the batch doesn't have.
 internal fn Pool.open_with_key(edit self, key: [u8]) -> Stream fails Full {
+  proved require not @batch().has_key(key)
+
+  spec wanted = (old self).batch().asked(key)
+  claim fails == not wanted.fits()
+  claim if succeeds {
+    @batch() == wanted and result == @stream(@stream_count() - 1)
+  }
+
+  claim if fails { identical(self, old self) }
+
   if @room_to_open(key) > @room() { fail Full {} }
 
   stream = @open() catch _ { never }
+  proof @layout.read_keys()
   start = keys.store(edit @memory, @next_slice, key)
-  @keys.add(@memory, @cursors.size - 1, start)
+  @keys.add(@memory, @cursors.size - 1, start, key)
   @next_slice = start + key.size
   @used += key_overhead + key.size
+  @layout = proof_only(@layout.keyed(key, @keys.starts, @memory))
   stream
 }
 
@@ -246,11 +278,19 @@ fn Pool.room_to_open(self, key: [u8]) -> Int {
 
 // How many of the steps that `steps_before_flush` counts a new key is worth.
 internal fn Pool.steps_to_open(self, key: [u8], max_size: u8) -> Int {
+  spec step = @batch().plan.step_size(max_size)
+  claim result > 0 and (result - 1) * step < @room_to_open(key) <= result * step
+
   @schedule.steps_to_cover(@room_to_open(key), max_size)
 }
 
 // Returns a key's stream, if the batch has that key.
 pub inline fn Pool.find(self, key: [u8]) -> Stream? {
+  claim (result is not none) == @batch().has_key(key)
+  claim if result is some(stream) { @is_stream_for(stream, key) }
+  claim terminates
+
+  proof @layout.read_keys()
   Stream { id: @first_id + try @keys.find(@memory, key) }
 }
 
@@ -258,12 +298,23 @@ pub inline fn Pool.find(self, key: [u8]) -> Stream? {
 pub fn Pool.key_of(self, stream: Stream) -> [u8]? {
   require @has(stream), "the stream has been released, or is another pool's"
 
+  claim result == @key(stream)
+
+  proof @layout.read_keys()
   @keys.key_of(@memory, @number_of(stream))
 }
 
 // Returns the streams that have keys, in their keys' order. Bytes compare as 0 to 255, and a key
 // comes before any longer one that begins with it. It sorts them at each call.
 pub fn Pool.streams_by_key(self) -> List<Stream> {
+  claim every stream in result { @has(stream) and @key(stream) is not none }
+  claim every number in 0..@stream_count() {
+    @batch().key_of(number) is none or result.has(@stream(number))
+  }
+
+  claim every i in 1..result.size { is_before(@key(result[i - 1]), @key(result[i])) }
+
+  proof @layout.read_keys()
   @keys.in_order(@memory).map(number => @stream(number))
 }
 

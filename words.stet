@@ -31,6 +31,11 @@ pub spec fn is_written(before: [u8], after: [u8], start: Int, part: [u8]) -> Boo
   }
 }
 
+pub spec fn is_changed_within(before: [u8], after: [u8], start: Int, end: Int) -> Bool {
+  after.size == before.size
+    and every at in 0..after.size { start <= at < end or after[at] == before[at] }
+}
+
 pub spec fn are_zeros(memory: [u8], start: Int, end: Int) -> Bool {
   0 <= start <= end <= memory.size and every at in start..end { memory[at] == 0 }
 }

@@ -36,7 +36,7 @@ pub unique type Writer {
   runs: [u8; slot_count] = [0; slot_count],
 } where count <= limit <= slot_count
   claim are_queued(@appends[..@count], @target.stream_count(), @limit)
-  claim @batch().streams.size == @target.stream_count()
+  claim @batch().streams.size == @target.stream_count() and @batch().keys == @target.batch().keys
 
   // There's room for what's queued, and for a step in each free slot, without a flush.
   claim @limit == 0 or @batch().has_steps_left(@limit - @count, slot_size)
@@ -103,23 +103,46 @@ pub inline fn Writer.open(edit self) -> Stream fails Full {
 
   if @count == @limit { return @directly((edit pool) => pool.open()) }
 
-  proof @target.batch().open_first(steps_of(@appends[..@count], @runs))
+  proof @target.batch().open_first(:open, steps_of(@appends[..@count], @runs))
   @limit -= 1
   @target.open()
 }
 
 // Keys are never queued, so the pool already has them all.
-pub inline fn Writer.find(self, key: [u8]) -> Stream? { @target.find(key) }
+pub inline fn Writer.find(self, key: [u8]) -> Stream? {
+  claim (result is not none) == @batch().has_key(key)
+  claim if result is some(stream) { @target.is_stream_for(stream, key) }
+
+  @target.find(key)
+}
 
 pub inline fn Writer.find_or_open(edit self, key: [u8]) -> Found fails Full {
+  spec wanted = (old self).batch().asked(key)
+  claim fails == not wanted.fits()
+  claim @batch() == if succeeds { wanted } else { (old self).batch() }
+  claim if succeeds { @target.is_stream_for(result.stream, key) }
+  claim if succeeds { result.is_new == not (old self).batch().has_key(key) }
+  claim if (old self).batch().has_key(key) { identical(self, old self) }
+  claim keeps_queue_if_room(old self, self, key)
+
   if @find(key) is some(stream) { return Found { stream, is_new: false } }
   Found { stream: @open_with_key(key), is_new: true }
 }
 
 fn Writer.open_with_key(edit self, key: [u8]) -> Stream fails Full {
+  proved require not @batch().has_key(key)
+
+  spec wanted = (old self).batch().asked(key)
+  claim fails == not wanted.fits()
+  claim @batch() == if succeeds { wanted } else { (old self).batch() }
+  claim if succeeds { @target.is_stream_for(result, key) }
+  claim keeps_queue_if_room(old self, self, key)
+  claim @target.origin == (old @target).origin
+
   slots = @target.steps_to_open(key, slot_size)
   if slots > @limit - @count { return @directly((edit pool) => pool.open_with_key(key)) }
 
+  proof @target.batch().open_first(:ask(key), steps_of(@appends[..@count], @runs))
   @limit -= slots
   @target.open_with_key(key)
 }
@@ -186,6 +209,14 @@ pub inline fn Writer.append(edit self, stream: Stream, bytes: [u8]) fails Full {
 spec fn is_queued_if_room(before: Writer, after: Writer, slots: Int) -> Bool {
   slots > before.limit - before.count
     or (after.count == before.count + 1 and identical(after.target, before.target))
+}
+
+// If the room that's set aside for the free slots would hold a key, no queued append is made.
+spec fn keeps_queue_if_room(before: Writer, after: Writer, key: [u8]) -> Bool {
+  batch = before.batch()
+  batch.asked(key).used() - batch.used()
+      > (before.limit - before.count) * batch.plan.step_size(slot_size)
+    or after.count == before.count
 }
 
 inline fn Writer.push(edit self, stream: Stream, payload: Payload) {
