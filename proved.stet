@@ -5,14 +5,15 @@ must only panic explicitly
 import leb128
 import ./batch { Batch, Step }
 import ./reserve
-import ./slices { Full, Pool, Stream, Writer }
+import ./slices { Found, Full, Pool, Stream, Writer }
 
 // A call names its stream by number, so that it can name one that an earlier call opens.
-pub type Call = open | byte(Size, u8) | bytes(Size, List<u8>) | varint(Size, u64)
+pub type Call = open | ask(List<u8>) | byte(Size, u8) | bytes(Size, List<u8>) | varint(Size, u64)
 
 spec fn Call.step(self) -> Step {
   match self {
     :open => :open
+    :ask(key) => :ask(key)
     :byte(number, byte) => :append(number, [byte])
     :bytes(number, bytes) => :append(number, bytes)
     :varint(number, n) => :append(number, leb128.encoding(n))
@@ -52,9 +53,11 @@ fn call_pool(edit pool: Pool, call: Call) fails Full {
   spec wanted = (old pool).batch().with_step(call.step())
   claim fails == not wanted.fits()
   claim pool.batch() == if succeeds { wanted } else { (old pool).batch() }
+  claim pool.origin == (old pool).origin
 
   match call {
     :open => _ = pool.open()
+    :ask(key) => _ = pool.find_or_open(key)
     :byte(number, byte) => pool.append_byte(pool.stream(number), byte)
     :bytes(number, bytes) => pool.append(pool.stream(number), bytes)
     :varint(number, n) => pool.append_varint(pool.stream(number), n)
@@ -72,8 +75,17 @@ pub fn writer_agrees(edit writer: Writer, edit pool: Pool, call: Call) -> Bool {
     :open => {
       opened = some(writer.open()) catch _ { none }
       expected = some(pool.open()) catch _ { none }
-      opened.map(stream => writer.target.number_of(stream))
+      opened.map(stream => writer.number_of(stream))
         == expected.map(stream => pool.number_of(stream))
+    }
+    :ask(key) => {
+      finds_same = writer.find(key).map(stream => writer.number_of(stream))
+        == pool.find(key).map(stream => pool.number_of(stream))
+      found = some(writer.find_or_open(key)) catch _ { none }
+      expected = some(pool.find_or_open(key)) catch _ { none }
+      finds_same
+        and found.map(answer => (writer.number_of(answer.stream), answer.is_new))
+          == expected.map(answer => (pool.number_of(answer.stream), answer.is_new))
     }
     :byte(number, byte) => {
       (stream, twin) = (writer.target.stream(number), pool.stream(number))
@@ -107,7 +119,9 @@ pub fn lent_pool_agrees(edit writer: Writer, edit pool: Pool, number: Size) -> B
   claim result and writer.batch() == pool.batch()
 
   (stream, twin) = (writer.target.stream(number), pool.stream(number))
-  is_same = writer.pool().read(stream) == pool.read(twin) and writer.pool().used == pool.used
+  is_same = writer.pool().read(stream) == pool.read(twin)
+    and writer.pool().key_of(stream) == pool.key_of(twin)
+    and writer.pool().used == pool.used
   writer.pool().release()
   pool.release()
   is_same
@@ -144,6 +158,55 @@ pub fn release_leaves_nothing(edit pool: Pool, released: Stream) -> Bool fails F
   pool.release()
   stream = pool.open()
   pool.read(stream).is_empty() and stream != released and not pool.has(released)
+}
+
+// Whatever else a batch is given, a key still finds its stream, and no other key does.
+pub fn key_keeps_its_stream(edit pool: Pool, key: [u8], other: [u8], calls: [Call]) -> Bool
+    fails Full {
+  proved require are_allowed(pool.batch().asked(key), steps_of(calls))
+
+  claim if succeeds { result }
+
+  stream = pool.find_or_open(key).stream
+  spec first = pool.batch()
+  for i, call in calls {
+    invariant pool.batch() == first.with_steps(steps_of(calls)[..i])
+    invariant pool.is_stream_for(stream, key)
+
+    proof first.first_steps(steps_of(calls), i)
+    call_pool(edit pool, call)
+  }
+
+  again = pool.find_or_open(key) catch _ { return false }
+  again == Found { stream, is_new: false }
+    and pool.key_of(stream) == key
+    and (pool.find(other) == stream) == (other == key)
+}
+
+// Asking for a key changes no stream's bytes or key, even if it fails, and a new stream is empty.
+pub fn asking_harms_nothing(edit pool: Pool, key: [u8], other: Stream) -> ProofOnly<Bool> {
+  require pool.has(other)
+
+  claim result
+
+  (bytes, other_key) = (pool.read(other), pool.key_of(other).map(borrowed => copy borrowed))
+  found = some(pool.find_or_open(key)) catch _ { none }
+  is_fresh = if found is some(answer) and answer.is_new {
+    answer.stream != other and pool.read(answer.stream).is_empty()
+  } else {
+    true
+  }
+
+  (bytes_after, key_after) = (pool.read(other), pool.key_of(other))
+  proof_only(is_fresh and bytes_after == bytes and key_after == other_key)
+}
+
+// No key is found or listed after a release.
+pub fn release_forgets_keys(edit pool: Pool, key: [u8]) -> Bool {
+  claim result
+
+  pool.release()
+  pool.find(key) is none and pool.streams_by_key().is_empty()
 }
 
 // A stream stays valid, with its bytes, as its pool goes into a Writer, is lent and comes back.

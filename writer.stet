@@ -55,7 +55,7 @@ pub fn Writer.has(self, stream: Stream) -> Bool { @target.has(stream) }
 pub inline fn Writer.number_of(self, stream: Stream) -> Int {
   require @has(stream), "the stream has been released, or is another pool's"
 
-  claim result == @target.number_of(stream)
+  claim 0 <= result < @target.stream_count() and @target.stream(result) == stream
 
   @target.number_of(stream)
 }
