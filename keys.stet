@@ -92,7 +92,6 @@ pub inline fn Keys.find(self, memory: [u8], key: [u8]) -> Int? {
 
   hash = @hasher.hash(key)
   proof unfold is_table(@slots, @hasher, @starts, @plain, @starts.size)
-  prove hash == @hasher.hash_of(key)
   spec home = home_of(hash, @slots.size)
   var at = home_of(hash, @slots.size)
   for step in 0..@slots.size {
@@ -135,7 +134,6 @@ pub fn Keys.in_order(self, memory: [u8]) -> List<u32> {
   numbers.reserve(@count)
   for number, start in @starts {
     invariant every listed in numbers { listed < number and @plain[listed] is not none }
-    invariant every other in 0..number { @plain[other] is none or numbers.has(u32(other)) }
     invariant numbers.all_distinct(listed => listed)
 
     if start != 0 { numbers.push(u32(number)) }
@@ -156,18 +154,13 @@ pub fn Keys.add(edit self, memory: [u8], number: Number, start: u32, key: [u8]) 
   claim (old @starts).is_prefix_of(@starts)
 
   if 4 * @count >= 3 * @slots.size { @grow(memory) }
-  spec before = self
+  spec before = @slots
   @starts.grow_to(number, 0)
   @starts.push(start)
   @count += 1
   @plain = proof_only(with_key(@plain, number, key))
-  prove is_table(@slots, @hasher, @starts, @plain, number) by {
-    unfold is_table(@slots, @hasher, before.starts, before.plain, before.starts.size)
-    unfold is_table(@slots, @hasher, @starts, @plain, number)
-  }
-
   place(edit @slots, @hasher.hash(key), number, start)
-  proof still_a_table(before.slots, @slots, @hasher, @starts, @plain, number)
+  proof still_a_table(before, @slots, @hasher, @starts, @plain, number)
 }
 
 // The keys go back in the order that they came, so the early ones, which tend to be the common
@@ -182,15 +175,13 @@ fn Keys.grow(edit self, memory: [u8]) {
   @slots.clear()
   @slots.grow_to(size, Slot {})
   for number, start in @starts {
-    invariant @slots.size == size and is_table(@slots, @hasher, @starts, @plain, number)
+    // The table has the keys that have gone back so far.
+    invariant is_table(@slots, @hasher, @starts, @plain, number)
     invariant @slots.count(slot => not slot.is_free()) == key_count(@plain[..number])
 
-    spec before = @slots
     if start != 0 {
       place(edit @slots, @hasher.hash(key_at(memory, start)), number, start)
     }
-
-    proof still_a_table(before, @slots, @hasher, @starts, @plain, number)
   }
 }
 
@@ -200,7 +191,6 @@ fn place(edit slots: [Slot], hash: u64, number: Number, start: u32) {
   claim is_placement(old slots, slots, hash, number, start)
   claim slots.count(slot => not slot.is_free()) == (old slots).count(slot => not slot.is_free()) + 1
 
-  spec before = slots
   home = home_of(hash, slots.size)
   at = if slots[home..].find_where(slot => slot.is_free()) is some(steps) {
     home + steps
@@ -209,7 +199,6 @@ fn place(edit slots: [Slot], hash: u64, number: Number, start: u32) {
   }
 
   slots[at] = Slot { start, number_and_tag: u32(number * tag_count + tag_of(hash)) }
-  prove is_placement_at(before, slots, at, hash, number, start)
 }
 
 // Keeps the lists' memory, but the table starts small again, so a small batch stays cheap.

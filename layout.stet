@@ -96,13 +96,6 @@ pub proof fn Layout.read_keys(self) {
   require @is_sound()
 
   claim are_stored(@memory, @key_starts, @batch.keys)
-
-  unfold @has_keys()
-  prove every number in 0..@key_starts.size {
-    if @batch.keys[number] is some(key) { is_stored(@memory, @key_starts[number], key) }
-  } by {
-    unfold @keeps_key(number)
-  }
 }
 
 // Below the gap, a step writes only in this stream's last slice, and any new slice was in the gap.
@@ -130,18 +123,6 @@ proof fn still_keeps_key(before: Layout, after: Layout, written: Int, number: In
   require after.batch.key_of(number) == before.batch.key_of(number)
 
   claim after.keeps_key(number)
-
-  unfold before.has_keys()
-  unfold before.keeps_key(number)
-  unfold after.keeps_key(number)
-  if before.batch.key_of(number) is some(key) {
-    start = before.key_starts[number]
-    prove every at in start - header_size..start + key.size {
-      after.memory[at] == before.memory[at]
-    }
-
-    prove is_stored(after.memory, start, key)
-  }
 }
 
 proof fn still_has_keys(before: Layout, after: Layout, written: Int) {
@@ -150,11 +131,10 @@ proof fn still_has_keys(before: Layout, after: Layout, written: Int) {
 
   claim after.has_keys()
 
+  // No key's bytes were written, and no new slice is over them.
   prove every number in 0..after.key_starts.size { after.keeps_key(number) } by {
     still_keeps_key(before, after, written, number)
   }
-
-  unfold after.has_keys()
 }
 
 pub spec fn Layout.has_chains(self) -> Bool {

@@ -173,7 +173,6 @@ pub fn key_keeps_its_stream(edit pool: Pool, key: [u8], other: [u8], calls: [Cal
     invariant pool.batch() == first.with_steps(steps_of(calls)[..i])
     invariant pool.is_stream_for(stream, key)
 
-    proof first.first_steps(steps_of(calls), i)
     call_pool(edit pool, call)
   }
 

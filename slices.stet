@@ -535,7 +535,6 @@ fn Pool.append_split_word(edit self, number: Int, word: u64, count: Int) fails F
   at = Int(@cursors[number])
   ahead = @memory.load_le64(at)
   free = ahead.trailing_zeros() / 8
-  proof loaded_word_has_bytes(@memory, at)
   proof words.first_byte(ahead)
   prove at + free == @layout.marker(number)
   level = level_after(@schedule, @memory[at + free])

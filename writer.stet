@@ -179,7 +179,6 @@ pub inline fn Writer.append_varint(edit self, stream: Stream, n: u64) fails Full
     return @directly((edit pool) => pool.append_varint(stream, n))
   }
 
-  prove leb128.encoding(n).size <= slot_size
   proof @has_room(stream, leb128.encoding(n), 1)
   @push(stream, :varint(n))
 }
