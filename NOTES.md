@@ -1,5 +1,10 @@
 # Notes
 
+## Open question
+- Is it all right that `RecordSize` has two more fields? The limits on keys are part of the largest
+  record, so I put them there. A program that builds one or reads its fields needs no edit. But one
+  that takes it apart with a pattern has to add `..`, and one that prints it sees the new fields.
+
 ## Rules that must always hold
 1. A stream reads back exactly the bytes that I appended to it, in order and including zeros,
    however my writes to different streams were interleaved.
@@ -42,5 +47,5 @@
   size that it would fill. If the queue hasn't that many left, it's emptied first. A key that the
   batch already has, a lookup and a stream's number take none.
 - A Writer's queue isn't counted in the capacity.
-- A Writer's queue is shorter when there's little room for slices of the largest size, so a last size
-  of a megabyte or so loses much of its gain.
+- A Writer's queue is shorter when there's little room for slices of the largest size, so a last
+  size of a megabyte or so loses much of its gain.

@@ -1,8 +1,10 @@
 # slices
 A bump allocator for very many append-only byte streams, such as the posting lists of a search index
-that's being built. Each stream starts in a slice of a few bytes, and chains larger ones as it grows.
-A marker at a slice's end gives its level, and becomes a link when the slice fills, so a stream's
-only state is one 32-bit offset. Streams are read back in order, and released together.
+that's being built. Each stream starts in a slice of a few bytes, and chains larger ones as it
+grows. A marker at a slice's end gives its level, and becomes a link when the slice fills, so a
+stream's only state is one 32-bit offset. Streams are read back in order, and released together. A
+stream can have a key, such as its word, and the pool can find it by that and list the keys in
+order.
 
 Add it to your program with `stet add PATH/TO/THIS/FOLDER index/slices`. `Pool.new` draws a random
 number to tell pools apart, so add this grant below the package's entry in your package.stet. It
@@ -48,34 +50,93 @@ to build a small address index. The results are the same.
 |-|-|
 | `Pool.new(capacity, largest_record, sizes)` | Makes a pool of up to 4 GiB. `sizes` is the schedule, and is `[8, 16, 32, …, 1024]` if you leave it out. |
 | `open()` | Starts an empty stream. |
+| `find_or_open(key)` | Gives a key's `stream`, and opens one if the batch doesn't have that key. `is_new` says which. |
+| `find(key)` | Gives a key's stream, or none. |
 | `append(stream, bytes)`, `append_byte`, `append_varint` | Append. A varint is LEB128, which std's `leb128.read` decodes. |
 | `prefetch(stream)` | Hints that you'll append to a stream soon. A Writer has no need of it. |
 | `needs_flush()` | Ask between records. While it's false, the largest record fits. |
 | `chunks(stream)`, `read(stream)` | Give a stream's bytes, as borrowed pieces or as a copy. You can go on appending afterward. |
 | `stream_count()`, `stream(number)` | List the batch's streams in the order they were opened. |
-| `release()` | Ends all the streams, and keeps the memory for the next batch. |
+| `streams_by_key()` | Lists the streams that have keys, in their keys' order. You can go on writing afterward. |
+| `number_of(stream)`, `key_of(stream)` | Give a stream's number, and its key if it has one. |
+| `release()` | Ends all the streams, forgets their keys, and keeps the memory for the next batch. |
 | `has(stream)` | Says whether a stream is in this pool's current batch. |
 | `capacity`, `used`, `room()`, `reserve` | Count bytes. A flush is requested when the room is less than the reserve. |
-| `Writer.new(pool)` | Takes over a pool, and has its `open`, its appends, its `has` and its `needs_flush`. |
+| `Writer.new(pool)` | Takes over a pool, and has its appends, `open`, `find_or_open`, `find`, `number_of`, `has` and `needs_flush`. |
 | `writer.pool()`, `writer.into_pool()` | Make the queued appends, and lend the pool or give it back. Do that for each batch: for each record, it would lose the gain. |
 
 - A schedule has 1 to 255 sizes, each at least 5 and no smaller than the one before. The last
   repeats. A size includes the 4 bytes of a link, and each stream takes 4 more for its offset.
-- `open` and the appends fail with `Full` if they don't fit. That can only happen if you ignore
-  `needs_flush`, or write a larger record than you declared.
+- `open`, `find_or_open` and the appends fail with `Full` if they don't fit. That can only happen if
+  you ignore `needs_flush`, or write a larger record than you declared.
 - A `Stream` is 8 bytes, and belongs to the pool that opened it. It stays valid when that pool goes
   into a Writer, is lent or comes back out. Using it after its release always panics.
 - Using a stream with any other pool panics too, even one that was made alike or replaces its own,
   and streams of different pools aren't equal. That rests on chance. At any one call, the chance
   that a pool accepts a foreign stream is at most one in a billion, however many streams it holds.
-- The capacity limits a batch's slices and offsets. The offsets are in a list of their own, which a
-  release keeps, so allow memory for the capacity and 4 bytes for each stream of your largest batch.
+- The capacity limits a batch's slices, offsets and keys. The offsets are in a list of their own,
+  which a release keeps, so allow memory for the capacity and 4 bytes for each stream of your
+  largest batch. Keys need more, as below.
+
+## Keys
+This writes an index in its words' order, with no table of its own:
+
+```stet
+import codec
+import index/slices { Pool, RecordSize, Writer }
+
+fn write_batch(edit pool: Pool) {
+  for stream in pool.streams_by_key() {
+    word = pool.key_of(stream) else panic("a listed stream has a key")
+    Console.print("{word.utf8_lossy()}: {codec.hex(pool.read(stream))}")
+  }
+
+  pool.release()
+}
+
+fn main() {
+  // An address has at most 8 words, of 200 bytes in all, and appends a varint for each.
+  largest = RecordSize { streams: 8, bytes: 80, keys: 8, key_bytes: 200 }
+  var writer = Writer.new(Pool.new(64 << 20, largest))
+  var last_addresses = List<Int>()  // By stream number.
+  for address, text in ["12 Mill Lane", "3 Church Lane", "7 Mill Road"] {
+    if writer.needs_flush() {
+      write_batch(edit writer.pool())
+      last_addresses.clear()
+    }
+
+    for word in text.words() {
+      found = writer.find_or_open(word)
+      if found.is_new { last_addresses.push(0) }
+      edit last = last_addresses[writer.number_of(found.stream)]
+      writer.append_varint(found.stream, u64(address - last))
+      last = address
+    }
+  }
+
+  write_batch(edit writer.pool())
+}
+```
+
+- A key is any bytes, or none, and the pool keeps its own copy. Bytes compare as 0 to 255, and a key
+  comes before any longer one that begins with it.
+- Streams with and without keys share one numbering, and work alike in every call.
+- A new key uses its length plus 16 bytes of the capacity, besides what its stream uses. If they
+  don't both fit, the call leaves neither. A key that the batch has is found even in a full pool.
+- A `RecordSize`'s `keys` and `key_bytes` are 0 if you leave them out. A stream that a key opens is
+  one of the record's `streams`, but the key's bytes aren't among its `bytes`.
+- A Writer finds and opens keys without emptying its queue, unless that has no room for a new key.
+  List and get keys from the pool that it lends.
+- **Memory.** The keys' bytes are in the pool's own block, and their table is beside it. So with
+  keys, allow for the capacity, and for 8 bytes a stream and up to 22 a key in your largest batch.
+  `streams_by_key` takes about 52 bytes more for each key while it sorts, and its list keeps 8 of
+  them. A pool that's never given a key allocates none of this.
 
 ## Speed
-bench/registry.stet indexes 20 million addresses of 5 to 12 terms, picked by Zipf's law, in a pool of
-128 MiB. Each term appends a varint and a byte, and one in ten a short run. Build it with
-`stet build bench/registry.stet`. These are medians of seven runs, on a virtual 2.1 GHz Xeon whose
-times vary by a tenth or more:
+bench/registry.stet indexes 20 million addresses of 5 to 12 terms, picked by Zipf's law, in a pool
+of 128 MiB. Each term appends a varint and a byte, and one in ten a short run. Build it with `stet
+build bench/registry.stet`. These are medians of seven runs, on a virtual 2.1 GHz Xeon whose times
+vary by a tenth or more:
 
 | Terms | Calls go to | Appending | Reading | Releasing | In all |
 |-:|-|-:|-:|-:|-:|
@@ -97,8 +158,21 @@ bench/numbers.stet appends 16 million postings, each a varint and a byte, to a m
 | 100,023,336,956 | 0.66 s | 1.53 s |
 | 2^64 | 0.88 s | 1.79 s |
 
-Reading is quickest in the order that the streams were opened, since every 128th one prefetches those
-that follow. That takes a few microseconds each time it's read.
+bench/words.stet indexes 5 million addresses of 8 words, picked by Zipf's law from a million words
+of 4 to 14 letters, in a pool of 64 MiB. Each word appends a varint and a byte through a Writer, and
+each batch is read in its words' order. These are medians of nine runs, taken in turn:
+
+| The words are in | Batches | Time | Peak memory |
+|-|-:|-:|-:|
+| The pool, as keys | 4 | 2.7 s | 120 MiB |
+| The caller's own Map | 3 | 3.5 s | 177 MiB |
+
+Keys take some of the capacity, so there are more batches. A million keys that share their first 200
+bytes are opened and listed in about a second (test/many_keys.stet). Each pool seeds its hash at
+random, which can change its speed and no result. It isn't a cryptographic hash.
+
+Reading is quickest in the order that the streams were opened, since every 128th one prefetches
+those that follow. That takes a few microseconds each time it's read.
 
 bench/main.stet compares direct calls with a `List<u8>` for each of a million streams. With
 `prefetch`, appends take about as long as a List's, and without it up to twice as long. The 61 MB
@@ -110,19 +184,26 @@ every capacity and any order of calls. proved.stet has the rules about more than
 
 - **A stream reads back exactly what was appended,** by `read` or by `chunks`. An append adds its
   bytes to the end of one stream, and changes no other. A varint's bytes are std's LEB128.
+- **A key always gives the same stream in its batch, and different keys never share one,** whatever
+  their hashes are. `find_or_open` opens a stream just when the key is new, says so, and changes no
+  other stream's bytes or key. `find` finds just the batch's keys, and `key_of` gives each back.
+- **The list has each of the batch's keys once, in order.** That std's sort works as its authors say
+  is assumed.
 - **Slices follow the schedule.** `used` is always just the offsets and slices that the streams'
-  lengths call for, and is within the capacity. Chunks are cut where those slices end.
-- **An `open` or an append fails only when it doesn't fit,** and then changes no stream and uses no
-  room. `Pool.new` fails only for a bad capacity or schedule, or a reserve that's over the capacity,
-  and its failure's type says which.
-- **A permitted record always fits.** If `needs_flush` is false, no call fails in a record that opens
-  or appends to no more streams, and appends no more bytes, than you declared. `needs_flush` is true
-  just when the room is less than the reserve.
-- **A release leaves nothing behind.** All the room is back, the memory is zeros, and the pool never
-  again takes a released stream for a current one.
-- **A Writer gives its pool's results:** the same stream numbers, bytes, failures and requests for a
-  flush, at the same calls. A queued append can't fail.
-- **A Writer queues an append whenever its queue has room,** including a varint of any size.
+  lengths call for, and the keys' charges, and is within the capacity. Chunks are cut where those
+  slices end.
+- **An `open`, a new key or an append fails only when it doesn't fit,** and then changes no stream
+  or key and uses no room. `Pool.new` fails only for a bad capacity or schedule, or a reserve that's
+  over the capacity, and its failure's type says which.
+- **A permitted record always fits.** If `needs_flush` is false, no call fails in a record that
+  opens or appends to no more streams, appends no more bytes, and adds no more keys or keys' bytes,
+  than you declared. `needs_flush` is true just when the room is less than the reserve.
+- **A release leaves nothing behind.** All the room is back, the memory is zeros, no key is found or
+  listed, and the pool never again takes a released stream for a current one.
+- **A Writer gives its pool's results:** the same stream numbers, keys, bytes, failures and requests
+  for a flush, at the same calls. A queued append can't fail.
+- **A Writer queues an append whenever its queue has room,** including a varint of any size. Asking
+  for a key leaves those appends waiting, if the key is old or the free slots have room for it.
 - **A pool is unlikely to take another's stream.** It numbers its streams from a random origin, and
   at most a billionth of the origins would make it take a given stream, however many it holds. That
   std's `clock.random_id` draws them evenly and independently is assumed.
@@ -130,29 +211,33 @@ every capacity and any order of calls. proved.stet has the rules about more than
   above hold for every one. A stream keeps its bytes as its pool goes through a Writer and back.
 - **No offset or sum in the package goes out of range,** even in the prefetching. Most of those
   guards are still in the built code, but they can't fail.
-- An append never allocates from the heap. Appends and `read` always end.
+- An append never allocates from the heap. Appends, `find` and `read` always end.
 
 A program that imports the package proves some of this again, which adds about ten seconds to its
-first `stet prove`.
+first `stet prove`, or half a minute if it uses keys.
 
 ## What's checked at run time
 - Using a released stream or another pool's panics, and so does `stream(number)` for a number that
   isn't open. A Writer checks at the call, before it queues anything.
 - A pool panics if it's asked to open more than 2^56 streams in its life.
 
-The proofs don't cover running out of heap in `Pool.new`, `open` or `read`.
+The proofs don't cover running out of heap in `Pool.new`, `open`, `find_or_open`, `streams_by_key`
+or `read`.
 
 ## What's only tested
-- The reserve is at most three times what the worst record could take (tests/flush.tests). The proofs
-  would allow a larger one, and so an earlier flush or a refused pool.
+- The reserve is at most three times what the worst record could take, with or without keys
+  (tests/flush.tests). The proofs would allow a larger one, and so an earlier flush or a refusal.
+- A key's charge is 16 bytes besides its own. The claims take that number from the code.
+- The hash spreads keys that are alike (hashing.tests). Only the speed depends on that.
 - Each call refuses another pool's stream, and pools that take turns or replace each other have only
   their own (tests/pools.tests).
 - A Writer's queue does get room when its pool has plenty (writer.tests). Whether prefetching helps
   is only measured.
 - The details and the message in a refusal from `Pool.new`.
-- The built code, at full size. A pool of 4 GiB with a million streams is filled and checked byte for
-  byte, twice (test/full_size.stet, which needs that much memory). Two batches of the registry go
-  through a Writer, and are compared with plain lists (test/registry.stet).
+- The built code, at full size. A pool of 4 GiB with a million streams is filled and checked byte
+  for byte, twice (test/full_size.stet, which needs that much memory). Two batches of the registry
+  go through a Writer, and are compared with plain lists (test/registry.stet). A million long keys
+  are listed in order, within a time limit (test/many_keys.stet).
 
 Generated steps are also compared with a second plain version (tests/model.tests). It shares only
 std's LEB128 with the claims, so it can catch a mistake that's in both them and the code.
