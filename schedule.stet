@@ -13,6 +13,9 @@ pub const cursor_size = 4
 // Besides its bytes, a key is charged this much for its size and its share of the table.
 pub const key_overhead = 16
 
+// A stream's first gap is charged this much for its last number.
+pub const last_number_size = 8
+
 // A marker is one byte that isn't zero, and it has to tell the levels apart.
 pub const max_levels = 255
 

@@ -26,8 +26,11 @@ import clock
 import leb128
 import ./batch { is_before, pieces }
 import ./keys { Keys }
+import ./lasts { LastNumbers }
 import ./layout { Layout, Place, is_linked, level_at }
-import ./schedule { Level, Schedule, SliceSize, cursor_size, key_overhead, link_size, moved_size }
+import ./schedule {
+  Level, Schedule, SliceSize, cursor_size, key_overhead, last_number_size, link_size, moved_size,
+}
 import ./varint
 import ./words { are_zeros, bytes_of, has_only, low_bytes, word_size }
 import ./writer
@@ -95,10 +98,11 @@ pub unique type Pool {
   memory: List<u8>,
   cursors: List<u32> = [],  // Where each stream's next byte goes.
   keys: Keys,
+  lasts: LastNumbers,
   internal readonly origin: Origin,
   first_id: Id,  // Of the current batch.
   next_slice: Size = 0,
-  pub readonly used: Size = 0,  // The bytes in all the slices, cursors and keys.
+  pub readonly used: Size = 0,  // The bytes in all the slices, cursors, keys and last numbers.
   layout: ProofOnly<Layout>,
 }
   // A pool uses just what its streams' lengths and its schedule call for, within its capacity.
@@ -187,6 +191,7 @@ pub fn Pool.new(capacity: Int, largest_record: RecordSize, sizes: [Int] = defaul
     capacity,
     reserve: Int(needed),
     keys: Keys.new(u64(origin)),
+    lasts: LastNumbers.new(),
     origin,
     first_id: origin,
     layout: proof_only(layout.empty(Batch { plan: checked, capacity, largest_record }, memory)),
@@ -353,8 +358,8 @@ pub inline fn Pool.number_of(self, stream: Stream) -> Int {
   stream.id - @first_id
 }
 
-// Ends all the streams at once, forgets their keys, and keeps their memory for the next batch. It
-// takes time in proportion to `used`.
+// Ends all the streams at once, forgets their keys and last numbers, and keeps their memory for the
+// next batch. It takes time in proportion to `used`.
 pub fn Pool.release(edit self) {
   claim @room() == @capacity and @stream_count() == 0
   claim @batch() == (old self).batch().released()
@@ -368,6 +373,7 @@ pub fn Pool.release(edit self) {
   @first_id += @cursors.size
   @cursors.clear()
   @keys.clear()
+  @lasts.clear()
   @next_slice = 0
   @used = 0
   @layout = proof_only(layout.empty(@layout.batch.released(), @memory))
@@ -432,6 +438,43 @@ pub inline fn Pool.append_varint(edit self, stream: Stream, n: u64) fails Full {
   claim terminates
 
   @put_varint(@number_of(stream), n)
+}
+
+// Returns the number that a stream was last given by `append_gap`, or none if it has had no gap.
+pub inline fn Pool.last_number(self, stream: Stream) -> u64? {
+  require @has(stream), "the stream has been released, or is another pool's"
+
+  @lasts.get(@number_of(stream))
+}
+
+// Appends `n` less the stream's last number as a varint, and makes `n` the last. A stream's first
+// gap is from 0, and uses 8 more bytes of the capacity.
+pub inline fn Pool.append_gap(edit self, stream: Stream, n: u64) fails Full {
+  require @has(stream), "the stream has been released, or is another pool's"
+  require n >= (@last_number(stream) else 0), "the number is less than the stream's last"
+
+  number = @number_of(stream)
+  last = @lasts.get(number) else return @put_first_gap(number, n)
+  @put_varint(number, n - last)
+  @lasts.replace(number, n)
+}
+
+// The varint and the last number have to fit together, so that's tested before either goes in.
+fn Pool.put_first_gap(edit self, number: Int, n: u64) fails Full {
+  (bytes, size) = varint.to_bytes(n)
+  if @room_to_append(number, size) + last_number_size > @room() { fail Full {} }
+
+  @append_run(number, bytes[..size])
+  @lasts.add(number, n)
+  @used += last_number_size
+}
+
+// The total size of the new slices that a stream needs for `count` more bytes.
+fn Pool.room_to_append(self, number: Int, count: Size) -> Int {
+  at = Int(@cursors[number])
+  free = count_zeros(@memory, at, count)
+  if free == count { return 0 }
+  @schedule.chain_size(level_after(@schedule, @memory[at + free]), count - free)
 }
 
 // What an append does: all of its bytes go in if they fit, and otherwise nothing changes.

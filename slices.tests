@@ -147,7 +147,17 @@ test "a release leaves the memory as it was when new" {
   }
 }
 
-type Use = append_byte | append | append_varint | prefetch | chunks | read | number_of | key_of
+type Use =
+  | append_byte
+  | append
+  | append_varint
+  | append_gap
+  | last_number
+  | prefetch
+  | chunks
+  | read
+  | number_of
+  | key_of
 
 test "a released stream can't reach the one that takes its place" {
   sim.allow_panics(1)
@@ -162,6 +172,8 @@ test "a released stream can't reach the one that takes its place" {
       :append_byte => pool.append_byte(released, 1)
       :append => pool.append(released, "a")
       :append_varint => pool.append_varint(released, 1)
+      :append_gap => pool.append_gap(released, 1)
+      :last_number => _ = pool.last_number(released)
       :prefetch => pool.prefetch(released)
       :chunks => _ = pool.chunks(released)
       :read => _ = pool.read(released)

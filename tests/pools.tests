@@ -18,7 +18,17 @@ test "two pools that are made alike don't share a stream" {
   expect writer.has(own) and not writer.has(foreign)
 }
 
-type PoolUse = append | append_byte | append_varint | prefetch | chunks | read | number_of | key_of
+type PoolUse =
+  | append
+  | append_byte
+  | append_varint
+  | append_gap
+  | last_number
+  | prefetch
+  | chunks
+  | read
+  | number_of
+  | key_of
 
 test "a pool panics at another pool's stream" {
   sim.allow_panics(1)
@@ -31,6 +41,8 @@ test "a pool panics at another pool's stream" {
       :append => first.append(foreign, "Ashby")
       :append_byte => first.append_byte(foreign, 0)
       :append_varint => first.append_varint(foreign, 300)
+      :append_gap => first.append_gap(foreign, 300)
+      :last_number => _ = first.last_number(foreign)
       :prefetch => first.prefetch(foreign)
       :chunks => _ = first.chunks(foreign)
       :read => _ = first.read(foreign)
