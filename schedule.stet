@@ -109,15 +109,21 @@ pub fn room_for_keys(record: RecordSize) -> Int {
   if count == 0 { 0 } else { count * key_overhead + record.key_bytes }
 }
 
+// Returns enough room for a record's last numbers. A record doesn't declare which of its bytes are
+// gaps, so any stream that it has a byte for may get its first.
+pub fn room_for_last_numbers(record: RecordSize) -> Int {
+  min(record.streams, record.bytes) * last_number_size
+}
+
 // Returns enough room for a record, whatever state its streams are in.
 pub fn Schedule.reserve_for(self, record: RecordSize) -> i128 {
-  spec for_streams = result - room_for_keys(record)
+  spec for_streams = result - room_for_keys(record) - room_for_last_numbers(record)
   claim any split in 0..@sizes.size { for_streams == @bound_for(record, split) }
   claim 0 <= for_streams <= @bound_for(record, 0)
 
   var least = @bound_for(record, 0)
   for split in 1..@sizes.size { least = min(least, @bound_for(record, split)) }
-  least + room_for_keys(record)
+  least + room_for_keys(record) + room_for_last_numbers(record)
 }
 
 // Returns a bound on the room that a record's streams take. There's one for each level.
@@ -139,14 +145,14 @@ pub fn Schedule.bound_for(self, record: RecordSize, split: Level) -> i128 {
 }
 
 // Returns how many steps are sure to fit in `room`, if each opens a stream or appends at most
-// `max_size` bytes to one.
+// `max_size` bytes to one, which may be its first gap.
 pub fn Schedule.steps_within(self, room: Size, max_size: u8) -> Size {
   claim @reserve_for(RecordSize { streams: result, bytes: result * max_size }) <= room
   claim result * @step_size(max_size) <= room
 
   // A Writer asks this often, so it doesn't look for the least bound. The extra link is for what
   // `bound_for` rounds off.
-  steps = room / (Int(@bound_for(RecordSize { streams: 1, bytes: max_size }, 0)) + link_size)
+  steps = room / (@room_for_step(max_size) + link_size)
   spec held = @sizes[0] - link_size
   prove steps * max_size / held <= steps * (Int(max_size) / held + 1)
   steps
@@ -159,12 +165,16 @@ pub fn Schedule.steps_to_cover(self, size: Int, max_size: u8) -> Int {
   claim result > 0
   claim (result - 1) * @step_size(max_size) < size <= result * @step_size(max_size)
 
-  size.ceil_div(Int(@bound_for(RecordSize { streams: 1, bytes: max_size }, 0)))
+  size.ceil_div(@room_for_step(max_size))
+}
+
+fn Schedule.room_for_step(self, max_size: u8) -> Int {
+  Int(@bound_for(RecordSize { streams: 1, bytes: max_size }, 0)) + last_number_size
 }
 
 // Enough room for one such step.
 pub spec fn Schedule.step_size(self, max_size: u8) -> Int {
   claim result >= cursor_size + @sizes[0]
 
-  @bound_for(RecordSize { streams: 1, bytes: max_size }, 0)
+  @bound_for(RecordSize { streams: 1, bytes: max_size }, 0) + last_number_size
 }

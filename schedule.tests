@@ -29,7 +29,7 @@ test "the steps that fit in some room make a record that fits in it" (room: u32,
   expect schedule.reserve_for(RecordSize { streams: steps, bytes: steps * max_size }) <= room
 }
 
-test "a step is charged a cursor, the largest slice, its bytes and their links" {
+test "a step is charged a cursor, the largest slice, its bytes, their links and a last number" {
   schedule = Schedule.new([8, 20])
-  expect [0, 36, 37, 74].map(room => schedule.steps_within(room, 5)) == [0, 0, 1, 2]
+  expect [0, 44, 45, 90].map(room => schedule.steps_within(room, 5)) == [0, 0, 1, 2]
 }

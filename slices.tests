@@ -217,7 +217,7 @@ fn refusal(capacity: Int, sizes: [Int]) -> Text {
 
 test "a refusal says what was wrong" {
   expect refusal(-1, [8]) == "a pool has from 0 to 4294967296 bytes, and not -1"
-  expect refusal(12, [8]) == "the largest record may need 13 bytes, but the pool's capacity is 12"
+  expect refusal(12, [8]) == "the largest record may need 21 bytes, but the pool's capacity is 12"
   expect refusal(99, []) == "the schedule has no sizes"
   expect refusal(99, List.filled(256, 8)) == "the schedule has more than 255 sizes"
   expect refusal(99, [4]) == "a slice has from 5 to 4294967296 bytes, and not 4"

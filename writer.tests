@@ -197,7 +197,7 @@ test "a flush is requested on time when each append takes the largest slice" {
     count += 1
   }
 
-  // The opens leave 98,200 bytes, and the reserve is 1,009.
+  // The opens leave 98,200 bytes, and the reserve is 1,017.
   expect count == 98 and writer.pool().room() == 200
 }
 

@@ -38,7 +38,7 @@ fn decode(bytes: [u8]) -> List<u64> {
 
 fn main() {
   largest_address = RecordSize { streams: max_words, bytes: max_words * leb128.max_size }
-  var pool = Pool.new(230, largest_address, [8, 16]), postings = Map<Text, Stream>()
+  var pool = Pool.new(262, largest_address, [8, 16]), postings = Map<Text, Stream>()
   for number, address in addresses {
     if pool.needs_flush() { write_batch(edit pool, edit postings) }
     add_address(edit pool, edit postings, u64(number), address)

@@ -7,10 +7,10 @@ const schedules: List<List<Int>> = [[5], [9], [5, 6], [5, 5, 5, 40], [5, 14, 20,
 fn zeros(count: Int) -> List<u8> { List.filled(count, u8(0)) }
 
 test "a flush is requested once less than the reserve is left, and a release ends that" {
-  // The record may need a cursor, a slice of 20 and its own 3 bytes.
-  var pool = Pool.new(27 + 12, RecordSize { streams: 1, bytes: 3 }, [8, 20])
+  // The record may need a cursor, a slice of 20, a last number and its own 3 bytes.
+  var pool = Pool.new(35 + 12, RecordSize { streams: 1, bytes: 3 }, [8, 20])
   stream = pool.open()
-  expect pool.reserve == 27 and pool.room() == 27 and not pool.needs_flush()
+  expect pool.reserve == 35 and pool.room() == 35 and not pool.needs_flush()
 
   pool.append(stream, zeros(8))
   expect pool.needs_flush()
@@ -21,8 +21,8 @@ test "a flush is requested once less than the reserve is left, and a release end
 
 test "a pool is refused if it couldn't promise room for even one record" {
   record = RecordSize { streams: 1, bytes: 3 }
-  expect not Pool.new(27, record, [8, 20]).needs_flush()
-  expect Pool.new(26, record, [8, 20]) fails RecordTooLarge { needed: 27, capacity: 26 }
+  expect not Pool.new(35, record, [8, 20]).needs_flush()
+  expect Pool.new(34, record, [8, 20]) fails RecordTooLarge { needed: 35, capacity: 34 }
 
   huge = RecordSize { streams: 1 << 56, bytes: 1 << 56 }
   expect Pool.new(1 << 32, huge, [5, 1 << 32]) fails RecordTooLarge { .. }
@@ -64,7 +64,7 @@ test "the worst record needs nearly all of the reserve" {
   before = pool.used
   for stream in streams { pool.append_byte(stream, 0) }
   expect pool.used - before == 50 * 1024
-  expect pool.reserve == 50 * (4 + 1024) + 50 + 12 * 4
+  expect pool.reserve == 50 * (4 + 1024 + 8) + 50 + 12 * 4
 }
 
 test "writing the last size out again doesn't bring the flush forward" {
@@ -81,7 +81,7 @@ test "a pool isn't refused over large slices that a record has no bytes for" {
 type StreamLimit = u8 where 1 <= it <= 6
 
 // Writes a record of exactly the largest size, a few bytes at a time, to old and new streams.
-fn write_record(edit pool: Pool, record: RecordSize, edit rng: random.Rng) {
+fn write_record(edit pool: Pool, record: RecordSize, has_gaps: Bool, edit rng: random.Rng) {
   var streams = List<Stream>(), key_bytes_left = record.key_bytes
   for keys_left in reverse 0..min(record.keys, record.streams) {
     size = if keys_left == 0 { key_bytes_left } else { rng.below(key_bytes_left + 1) }
@@ -97,7 +97,14 @@ fn write_record(edit pool: Pool, record: RecordSize, edit rng: random.Rng) {
   var left = record.bytes
   while left > 0 {
     count = 1 + rng.below(left)
-    pool.append(streams[rng.below(streams.size)], zeros(count))
+    stream = streams[rng.below(streams.size)]
+    if has_gaps {
+      pool.append_gap(stream, (pool.last_number(stream) else 0) + 1)
+      pool.append(stream, zeros(count - 1))
+    } else {
+      pool.append(stream, zeros(count))
+    }
+
     left -= count
   }
 }
@@ -110,11 +117,13 @@ test "a writer that flushes on request never finds the pool full" (
   spare: u8,
   seed: u64,
 ) {
-  flush_on_request(RecordSize { streams, bytes }, spare, seed)
-  flush_on_request(RecordSize { streams, bytes, keys, key_bytes }, spare, seed)
+  for has_gaps in [false, true] {
+    flush_on_request(RecordSize { streams, bytes }, has_gaps, spare, seed)
+    flush_on_request(RecordSize { streams, bytes, keys, key_bytes }, has_gaps, spare, seed)
+  }
 }
 
-fn flush_on_request(record: RecordSize, spare: u8, seed: u64) {
+fn flush_on_request(record: RecordSize, has_gaps: Bool, spare: u8, seed: u64) {
   var rng = random.new(seed)
   for sizes in schedules {
     reserve = Pool.new(10_000, record, sizes).reserve
@@ -122,10 +131,20 @@ fn flush_on_request(record: RecordSize, spare: u8, seed: u64) {
     for _ in 0..30 {
       if pool.needs_flush() { pool.release() }
       before = pool.used
-      write_record(edit pool, record, edit rng)
+      write_record(edit pool, record, has_gaps, edit rng)
       expect pool.used - before <= reserve
     }
   }
+}
+
+test "a record of first gaps fits until a flush is requested" {
+  capacity = each(100..=300)
+  var pool = Pool.new(capacity, RecordSize { streams: 3, bytes: 3 }, [8])
+  while not pool.needs_flush() {
+    for _ in 0..3 { pool.append_gap(pool.open(), 1) }
+  }
+
+  expect pool.used >= 3 * 20
 }
 
 test "the reserve has room for a record's keys" {
@@ -149,7 +168,7 @@ expect reserve_for(streams: 1 << 56, keys: 1 << 56, key_bytes: 1 << 56) fails Re
 
 // The most room that one stream can take for each number of bytes up to `max_added`: if it's new,
 // and if it's new or of any length. It's measured on a real stream.
-fn worst_growths(sizes: [Int], max_added: Int) -> (List<Int>, List<Int>) {
+fn worst_growths(sizes: [Int], max_added: Int, has_gaps: Bool) -> (List<Int>, List<Int>) {
   var pool = Pool.new(1 << 16, RecordSize { streams: 0, bytes: 0 }, sizes)
   stream = pool.open()
 
@@ -170,7 +189,13 @@ fn worst_growths(sizes: [Int], max_added: Int) -> (List<Int>, List<Int>) {
     worst
   })
 
-  (used_at[..=max_added], of_any)
+  of_new = used_at[..=max_added]
+  if has_gaps { (with_first_gap(of_new), with_first_gap(of_any)) } else { (of_new, of_any) }
+}
+
+// Any one byte can be a stream's first gap.
+fn with_first_gap(growths: [Int]) -> List<Int> {
+  growths[..1] + growths[1..].map(growth => growth + 8)
 }
 
 // The most room that some streams can take, over every way to share the bytes among them.
@@ -190,8 +215,8 @@ fn worst_sharing(streams: [[Int]], max_bytes: Int) -> Int {
 
 // The most room that a record can take, with any number of new keys. Each key's stream is new, and
 // the keys differ, so only one is empty. These records are too small to run out of 1-byte keys.
-fn worst_record(sizes: [Int], record: RecordSize) -> Int {
-  (of_new, of_any) = worst_growths(sizes, record.bytes)
+fn worst_record(sizes: [Int], record: RecordSize, has_gaps: Bool) -> Int {
+  (of_new, of_any) = worst_growths(sizes, record.bytes, has_gaps)
   var streams = List.filled(record.streams, of_any[..])
   var worst = worst_sharing(streams, record.bytes)
   for keys in 1..=record.keys {
@@ -224,7 +249,8 @@ test "the reserve covers the worst record, and is at most three times that" (
   }
 
   for record in [RecordSize { streams, bytes }, RecordSize { streams, bytes, keys, key_bytes }] {
-    worst = worst_record(sizes, record)
-    expect worst <= Pool.new(1 << 16, record, sizes).reserve <= 3 * worst
+    reserve = Pool.new(1 << 16, record, sizes).reserve
+    expect reserve >= worst_record(sizes, record, has_gaps: true)
+    expect reserve <= 3 * worst_record(sizes, record, has_gaps: false)
   }
 }
