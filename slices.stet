@@ -456,7 +456,7 @@ pub inline fn Pool.append_gap(edit self, stream: Stream, n: u64) fails Full {
   number = @number_of(stream)
   last = @lasts.get(number) else return @put_first_gap(number, n)
   @put_varint(number, n - last)
-  @lasts.replace(number, n)
+  @set_last_number(number, n)
 }
 
 // The varint and the last number have to fit together, so that's tested before either goes in.
@@ -465,8 +465,17 @@ fn Pool.put_first_gap(edit self, number: Int, n: u64) fails Full {
   if @room_to_append(number, size) + last_number_size > @room() { fail Full {} }
 
   @append_run(number, bytes[..size])
-  @lasts.add(number, n)
-  @used += last_number_size
+  @set_last_number(number, n)
+}
+
+// The part of a gap that isn't its varint. The caller has made sure that it fits.
+internal inline fn Pool.set_last_number(edit self, number: Int, n: u64) {
+  if @lasts.get(number) is none {
+    @lasts.add(number, n)
+    @used += last_number_size
+  } else {
+    @lasts.replace(number, n)
+  }
 }
 
 // The total size of the new slices that a stream needs for `count` more bytes.

@@ -183,6 +183,25 @@ pub inline fn Writer.append_varint(edit self, stream: Stream, n: u64) fails Full
   @push(stream, :varint(n))
 }
 
+// Last numbers are never queued, so the pool already has them all.
+pub inline fn Writer.last_number(self, stream: Stream) -> u64? {
+  require @has(stream), "the stream has been released, or is another pool's"
+
+  @target.last_number(stream)
+}
+
+// Only the varint waits in the queue. Its slot has room for a new last number too.
+pub inline fn Writer.append_gap(edit self, stream: Stream, n: u64) fails Full {
+  require @has(stream), "the stream has been released, or is another pool's"
+  require n >= (@last_number(stream) else 0), "the number is less than the stream's last"
+
+  if @count == @limit { return @directly((edit pool) => pool.append_gap(stream, n)) }
+
+  gap = n - (@last_number(stream) else 0)
+  @push(stream, :varint(gap))
+  @target.set_last_number(@number_of(stream), n)
+}
+
 pub inline fn Writer.append(edit self, stream: Stream, bytes: [u8]) fails Full {
   require @has(stream), "the stream has been released, or is another pool's"
 

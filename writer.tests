@@ -28,11 +28,22 @@ fn compare_key(edit writer: Writer, edit direct: Pool, key: [u8]) {
     == expected.map(answer => (direct.number_of(answer.stream), answer.is_new))
 }
 
+// Gives a stream a gap of any size.
+fn compare_gap(edit writer: Writer, edit direct: Pool, edit rng: random.Rng) {
+  number = rng.below(direct.stream_count())
+  (stream, twin) = (writer.target.stream(number), direct.stream(number))
+  n = (direct.last_number(twin) else 0).saturating_add(rng.next() >> rng.between(0, 63))
+  expect succeeded(() => writer.append_gap(stream, n))
+    == succeeded(() => direct.append_gap(twin, n))
+  expect writer.last_number(stream) == direct.last_number(twin)
+}
+
 fn expect_same(pool: Pool, direct: Pool) {
   expect pool.used == direct.used and pool.stream_count() == direct.stream_count()
   for number in 0..direct.stream_count() {
     expect pool.read(pool.stream(number)) == direct.read(direct.stream(number))
     expect pool.key_of(pool.stream(number)) == direct.key_of(direct.stream(number))
+    expect pool.last_number(pool.stream(number)) == direct.last_number(direct.stream(number))
   }
 
   expect listed(pool) == listed(direct)
@@ -40,7 +51,7 @@ fn expect_same(pool: Pool, direct: Pool) {
 
 // Gives a writer and a pool the same random steps. They ignore a request for a flush for a while,
 // so that the pool runs out.
-fn compare(capacity: Int, sizes: [Int], steps: Int, seed: u64, has_keys: Bool) {
+fn compare(capacity: Int, sizes: [Int], steps: Int, seed: u64, has_keys: Bool, has_gaps: Bool) {
   record = RecordSize { streams: 1, bytes: 10 }
   var direct = Pool.new(capacity, record, sizes), rng = random.new(seed)
   var writer = Writer.new(Pool.new(capacity, record, sizes))
@@ -77,6 +88,7 @@ fn compare(capacity: Int, sizes: [Int], steps: Int, seed: u64, has_keys: Bool) {
       )
     }
 
+    if has_gaps and rng.below(3) == 0 { compare_gap(edit writer, edit direct, edit rng) }
     expect writer.needs_flush() == direct.needs_flush()
     if direct.needs_flush() and rng.below(30) == 0 {
       expect_same(writer.pool(), direct)
@@ -89,13 +101,16 @@ fn compare(capacity: Int, sizes: [Int], steps: Int, seed: u64, has_keys: Bool) {
 }
 
 test "a writer agrees with its pool as that fills and runs out" (spare: u8, seed: u64) {
-  has_keys = each(false, true)
-  for sizes in schedules { compare(1100 + 10 * Int(spare), sizes, 600, seed, has_keys) }
+  (has_keys, has_gaps) = each((false, false), (true, false), (true, true))
+  for sizes in schedules {
+    compare(1100 + 10 * Int(spare), sizes, 600, seed, has_keys, has_gaps)
+  }
 }
 
 test "a writer agrees with its pool when its queue fills many times" {
   set_time_limit(120s)  // It's slow with `--coverage`, which checks the claims at each call.
-  compare(5 << 20, schedules[each(0..schedules.size)], 5 * slot_count, 1, each(false, true))
+  (has_keys, has_gaps) = each((false, false), (true, false), (true, true))
+  compare(5 << 20, schedules[each(0..schedules.size)], 5 * slot_count, 1, has_keys, has_gaps)
 }
 
 test "appends wait in the queue until the pool is lent" {
@@ -149,6 +164,43 @@ test "a key can't take the room that a queued append needs" {
   expect writer.find_or_open(List.filled(10_000 - 56 + 1, u8(0))) fails Full {}
   expect writer.find_or_open(List.filled(10_000 - 56, u8(0))).is_new
   expect writer.pool().read(stream) == "12345678".bytes and writer.pool().room() == 0
+}
+
+test "gaps wait in the queue, and a writer and its pool share their last numbers" {
+  var writer = writer_of(1 << 20)
+  stream = writer.open()
+  writer.append_gap(stream, 10)
+  writer.append_gap(stream, 30)
+  expect writer.last_number(stream) == 30
+  expect writer.count == 2 and writer.target.read(stream).is_empty()
+
+  writer.pool().append_gap(stream, 31)
+  expect codec.hex(writer.pool().read(stream)) == "0a1401" and writer.last_number(stream) == 31
+}
+
+test "a first gap of any size takes the last slot, and a last number needs none" {
+  n: u64 = each(0, u64.max_value())
+  var writer = writer_of(1 << 20)
+  stream = writer.open()
+  while writer.count < writer.limit - 1 { writer.append_byte(stream, 0) }
+  writer.append_gap(stream, n)
+  expect writer.last_number(stream) == n
+  expect writer.count == writer.limit and writer.target.read(stream).is_empty()
+}
+
+test "queued first gaps bring a flush and a failure on time, when each takes two slices" {
+  capacity = each(1000..1100)
+  var writer = Writer.new(Pool.new(capacity, RecordSize { streams: 1, bytes: 10 }, [13]))
+  streams = List.filled_by(30, _ => writer.open())
+  for stream in streams { writer.append(stream, "twelve bytes") }
+
+  var room = writer.pool().room()
+  reserve = writer.pool().reserve
+  for stream in streams {
+    expect writer.needs_flush() == (room < reserve)
+    room -= 2 * 13 + 8
+    expect succeeded(() => writer.append_gap(stream, u64.max_value())) == (room >= 0)
+  }
 }
 
 test "a varint of any size waits in a queue that has room for it" {
@@ -243,7 +295,7 @@ test "a writer has a stream until its pool is released" {
   expect writer.has(writer.open()) and not writer.has(stream)
 }
 
-type Use = append_byte | append | append_varint | number_of
+type Use = append_byte | append | append_varint | append_gap | last_number | number_of
 
 test "a released stream is refused at once, and isn't queued" {
   sim.allow_panics(1)
@@ -257,6 +309,8 @@ test "a released stream is refused at once, and isn't queued" {
       :append_byte => writer.append_byte(released, 1)
       :append => writer.append(released, "")
       :append_varint => writer.append_varint(released, 1)
+      :append_gap => writer.append_gap(released, 1)
+      :last_number => _ = writer.last_number(released)
       :number_of => _ = writer.number_of(released)
     }
   }) fails tasks.StopReport { .. }

@@ -1,39 +1,7 @@
 // A key finds its stream, until its batch is released.
 import codec
-import slices { Found, Full, Pool, RecordSize, Stream, Writer }
-
-// Makes its calls through a Writer, or else straight to that Writer's pool.
-type Caller { writer: Writer, is_direct: Bool }
-
-fn each_caller(
-  capacity: Int = 1 << 20,
-  sizes: [Int] = slices.default_schedule,
-  record: RecordSize = RecordSize { streams: 0, bytes: 0 },
-) -> Caller {
-  Caller { writer: Writer.new(Pool.new(capacity, record, sizes)), is_direct: each(true, false) }
-}
-
-fn Caller.pool(edit self) -> edit Pool { @writer.pool() }
-
-fn Caller.open(edit self) -> Stream {
-  if @is_direct { @pool().open() } else { @writer.open() }
-}
-
-fn Caller.append(edit self, stream: Stream, bytes: [u8]) {
-  if @is_direct { @pool().append(stream, bytes) } else { @writer.append(stream, bytes) }
-}
-
-fn Caller.find(edit self, key: [u8]) -> Stream? {
-  if @is_direct { @pool().find(key) } else { @writer.find(key) }
-}
-
-fn Caller.find_or_open(edit self, key: [u8]) -> Found {
-  if @is_direct { @pool().find_or_open(key) } else { @writer.find_or_open(key) }
-}
-
-fn Caller.number_of(edit self, stream: Stream) -> Int {
-  if @is_direct { @pool().number_of(stream) } else { @writer.number_of(stream) }
-}
+import slices { Found, Full, Pool, RecordSize, Stream }
+import ./callers { Caller, each_caller }
 
 fn Caller.open_new(edit self, key: [u8]) -> Stream {
   Found { stream, is_new } = @find_or_open(key)

@@ -52,12 +52,20 @@ test "a pool panics at another pool's stream" {
   }) fails tasks.StopReport { .. }
 }
 
-type WriterUse = bytes(Text) | byte(u8) | varint(u64) | number
+type WriterUse = bytes(Text) | byte(u8) | varint(u64) | gap | last | number
 
 test "a writer panics at another pool's stream, without waiting for its queue to be made" {
   sim.allow_panics(1)
-  use: WriterUse =
-    each(:bytes("Ashby"), :bytes(""), :byte(0), :varint(300), :varint(1 << 40), :number)
+  use: WriterUse = each(
+    :bytes("Ashby"),
+    :bytes(""),
+    :byte(0),
+    :varint(300),
+    :varint(1 << 40),
+    :gap,
+    :last,
+    :number,
+  )
   has_queue = each(false, true)
   expect tasks.isolated(() => {
     var first = new_pool(), second = new_pool()
@@ -68,6 +76,8 @@ test "a writer panics at another pool's stream, without waiting for its queue to
       :bytes(text) => writer.append(foreign, text)
       :byte(byte) => writer.append_byte(foreign, byte)
       :varint(n) => writer.append_varint(foreign, n)
+      :gap => writer.append_gap(foreign, 300)
+      :last => _ = writer.last_number(foreign)
       :number => _ = writer.number_of(foreign)
     }
   }) fails tasks.StopReport { .. }
