@@ -6,7 +6,13 @@ import slices { Pool, RecordSize, Stream }
 data Entry { bytes: List<u8>, number: Int }
 
 // The keys are kept in order.
-type Model { capacity: Int, sizes: List<Int>, streams: List<List<u8>> = [], keys: List<Entry> = [] }
+type Model {
+  capacity: Int,
+  sizes: List<Int>,
+  streams: List<List<u8>> = [],
+  keys: List<Entry> = [],
+  last_numbers: Map<Int, u64> = Map(),
+}
 
 // How many of a stream's bytes each of its slices holds. A slice gives up one byte for its marker
 // if it's the last, and otherwise four for its link.
@@ -31,7 +37,9 @@ fn Model.cost(self, length: Int) -> Int {
 }
 
 fn Model.used(self) -> Int {
-  @streams.sum(bytes => @cost(bytes.size)) + @keys.sum(key => key.bytes.size + 16)
+  @streams.sum(bytes => @cost(bytes.size))
+    + @keys.sum(key => key.bytes.size + 16)
+    + 8 * @last_numbers.size
 }
 
 fn Model.open(edit self) -> Bool {
@@ -67,8 +75,18 @@ fn Model.append(edit self, number: Int, bytes: [u8]) -> Bool {
   true
 }
 
+fn Model.append_gap(edit self, number: Int, n: u64) -> Bool {
+  var after = copy self
+  leb128.put(edit after.streams[number], n - (@last_numbers.get(number) else 0))
+  after.last_numbers[number] = n
+  if after.used() > @capacity { return false }
+  self = after
+  true
+}
+
 // A step's first number picks one of the streams that are open. `ask_alike` asks for a key
-// that's much like that stream's.
+// that's much like that stream's. `gap` gives a number that's so much more than the stream's last,
+// or else the largest.
 type Step =
   | open
   | release
@@ -76,6 +94,7 @@ type Step =
   | bytes(u8, List<u8>)
   | zeros(u8, u8)
   | varint(u8, u64)
+  | gap(u8, u64)
   | ask(List<u8>)
   | ask_alike(u8, Change)
 
@@ -119,7 +138,7 @@ fn compare(capacity: Int, sizes: [Int], steps: [Step]) {
         expect streams.all(stream => not pool.has(stream))
         streams = [pool.open()]
         expect model.keys.all(key => pool.find(key.bytes) is none)
-        (model.streams, model.keys) = ([[]], [])
+        model = Model { capacity, sizes, streams: [[]] }
       }
       :byte(pick, byte) => {
         number = Int(pick) % streams.size
@@ -142,6 +161,11 @@ fn compare(capacity: Int, sizes: [Int], steps: [Step]) {
         expect succeeded(() => pool.append_varint(streams[number], n))
           == model.append(number, bytes)
       }
+      :gap(pick, rise) => {
+        number = Int(pick) % streams.size
+        n = (model.last_numbers.get(number) else 0).saturating_add(rise)
+        expect succeeded(() => pool.append_gap(streams[number], n)) == model.append_gap(number, n)
+      }
       :ask(key) => compare_ask(edit pool, edit model, edit streams, key)
       :ask_alike(pick, change) => {
         key = changed(pool.key_of(streams[Int(pick) % streams.size]) else [], change)
@@ -156,6 +180,7 @@ fn compare(capacity: Int, sizes: [Int], steps: [Step]) {
       expect pool.key_of(streams[number])
         == model.keys.first_where(key => key.number == number).map(key => key.bytes[..])
       expect pool.stream(number) == streams[number] and pool.number_of(streams[number]) == number
+      expect pool.last_number(streams[number]) == model.last_numbers.get(number)
       pool.prefetch(streams[number])
       expect pool.read(streams[number]) == bytes
       expect pool.chunks(streams[number]).map(chunk => chunk.size)
