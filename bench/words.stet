@@ -1,8 +1,9 @@
 // Times the indexing of words in one pool of 64 MiB, through a Writer. Each address has 8 words,
 // picked by Zipf's law from a million, and each batch is read in its words' order. The pool keeps
-// the words as keys, or with `table` the caller keeps a Map of them. Making them up isn't timed.
+// the words as keys, or with `table` the caller keeps a Map of them. The caller keeps each word's
+// last address, or with `gaps` the pool keeps that too. Making the words up isn't timed.
 //
-//     words [ADDRESSES] [table]
+//     words [ADDRESSES] [table | gaps]
 import leb128
 import random
 import slices { Pool, RecordSize, Stream, Writer }
@@ -57,8 +58,9 @@ data Term { stream: Stream, last_address: Int = 0 }
 
 type Index {
   has_table: Bool,
+  has_gaps: Bool,
   table: Map<Text, Term> = Map(),
-  last_addresses: List<Int> = [],  // By stream number, if there's no table.
+  last_addresses: List<Int> = [],  // By stream number, if there's no table and no gaps.
   address: Int = 0,
   output: Output = Output {},
   batches: Int = 0,
@@ -73,6 +75,14 @@ fn Index.add_by_keys(edit self, edit writer: Writer, words: [Str]) {
     writer.append_varint(found.stream, u64(@address - last_address))
     writer.append_byte(found.stream, u8(position))
     last_address = @address
+  }
+}
+
+fn Index.add_by_gaps(self, edit writer: Writer, words: [Str]) {
+  for position, word in words {
+    stream = writer.find_or_open(word).stream
+    writer.append_gap(stream, u64(@address))
+    writer.append_byte(stream, u8(position))
   }
 }
 
@@ -114,7 +124,11 @@ fn main() {
 
   var start = Clock.monotonic()
   var writer = Writer.new(Pool.new(pool_size, largest_address))
-  var index = Index { has_table: Env.args().any(arg => arg == "table") }
+  var index = Index {
+    has_table: Env.args().any(arg => arg == "table"),
+    has_gaps: Env.args().any(arg => arg == "gaps"),
+  }
+
   var total = Clock.monotonic() - start, rng = random.new(1)
   while index.address < address_count {
     var text = ""
@@ -129,6 +143,8 @@ fn main() {
       if writer.needs_flush() { index.flush(edit writer.pool()) }
       if index.has_table {
         index.add_by_table(edit writer, address)
+      } else if index.has_gaps {
+        index.add_by_gaps(edit writer, address)
       } else {
         index.add_by_keys(edit writer, address)
       }
