@@ -1,6 +1,9 @@
 // The plain version of a pool, with a list for each stream. Claims are stated in its terms, and
 // none of it is built.
-import ./schedule { RecordSize, Schedule, cursor_size, key_overhead, link_size, moved_size }
+import leb128
+import ./schedule {
+  RecordSize, Schedule, cursor_size, key_overhead, last_number_size, link_size, moved_size,
+}
 
 pub spec type Batch {
   internal plan: Schedule,
@@ -8,7 +11,8 @@ pub spec type Batch {
   pub largest_record: RecordSize,
   pub first_serial: Int = 0,  // How many streams the earlier batches had.
   pub streams: List<List<u8>> = [],
-  pub keys: List<List<u8>?> = [],  // Each stream's key, as far as the last stream that has one.
+  pub keys: List<List<u8>?> = [],     // Each stream's key, as far as the last stream that has one.
+  pub last_numbers: List<u64?> = [],  // Likewise.
 }
 
 // The total size of the slices, from one at `level` on, that `length` bytes are kept in. A slice
@@ -92,10 +96,38 @@ pub spec fn with_key(keys: [List<u8>?], number: Int, key: [u8]) -> List<List<u8>
   if keys.size < number { with_key(keys + [none], number, key) } else { keys + [some(key)] }
 }
 
+pub spec fn last_count(lasts: [u64?]) -> Int { lasts.count(last => last is not none) }
+
+pub spec fn last_at(lasts: [u64?], number: Int) -> u64? {
+  if 0 <= number < lasts.size { lasts[number] } else { none }
+}
+
+// Sets one stream's last number.
+pub spec fn with_last(lasts: [u64?], number: Int, n: u64) -> List<u64?> {
+  opaque
+
+  require number >= 0
+  decreases number + 1 - lasts.size
+
+  claim result.size == max(lasts.size, number + 1)
+  claim every i in 0..result.size {
+    result[i] == if i == number { some(n) } else { last_at(lasts, i) }
+  }
+
+  claim last_count(result) == last_count(lasts) + Int(last_at(lasts, number) is none)
+
+  if number < lasts.size {
+    lasts.with_item_at(number, some(n))
+  } else {
+    with_last(lasts + [none], number, n)
+  }
+}
+
 pub spec fn Batch.used(self) -> Int {
   @streams.sum(bytes => footprint(@plan, bytes.size))
     + key_overhead * key_count(@keys)
     + key_bytes(@keys)
+    + last_number_size * last_count(@last_numbers)
 }
 
 pub spec fn Batch.fits(self) -> Bool { @used() <= @capacity }
@@ -154,17 +186,45 @@ internal proof fn Batch.appends_join(self, number: Int, bytes: [u8], middle: Int
     == @appended(number, bytes[..end])
 }
 
+pub spec fn Batch.last_of(self, number: Int) -> u64? { last_at(@last_numbers, number) }
+
+internal spec fn Batch.with_last_number(self, number: Int, n: u64) -> Batch {
+  require number >= 0
+
+  claim result.used() == @used() + if @last_of(number) is none { last_number_size } else { 0 }
+
+  Batch { ..self, last_numbers: with_last(@last_numbers, number, n) }
+}
+
+pub spec fn Batch.allows_gap(self, number: Int, n: u64) -> Bool {
+  @has(number) and n >= (@last_of(number) else 0)
+}
+
+// Appends `n` less the stream's last number as a varint, and makes `n` the last.
+pub spec fn Batch.with_gap(self, number: Int, n: u64) -> Batch {
+  require @allows_gap(number, n)
+
+  @appended(number, leb128.encoding(n - (@last_of(number) else 0))).with_last_number(number, n)
+}
+
 pub spec fn Batch.released(self) -> Batch {
-  Batch { ..self, first_serial: @first_serial + @streams.size, streams: [], keys: [] }
+  Batch {
+    ..self,
+    first_serial: @first_serial + @streams.size,
+    streams: [],
+    keys: [],
+    last_numbers: [],
+  }
 }
 
 // An append names its stream by number.
-pub spec type Step = open | ask(List<u8>) | append(Int, List<u8>)
+pub spec type Step = open | ask(List<u8>) | append(Int, List<u8>) | gap(Int, u64)
 
 internal spec fn Batch.allows(self, step: Step) -> Bool {
   match step {
     :open | :ask(_) => true
     :append(number, _) => @has(number)
+    :gap(number, n) => @allows_gap(number, n)
   }
 }
 
@@ -174,13 +234,20 @@ internal spec fn Batch.with_step(self, step: Step) -> Batch {
     :open => @opened()
     :ask(key) => @asked(key)
     :append(number, bytes) => if @has(number) { @appended(number, bytes) } else { self }
+    :gap(number, n) => if @allows_gap(number, n) { @with_gap(number, n) } else { self }
   }
 }
 
 internal spec fn Batch.with_steps(self, steps: [Step]) -> Batch {
   decreases steps.size
 
-  claim result == Batch { ..self, streams: result.streams, keys: result.keys }
+  claim result == Batch {
+    ..self,
+    streams: result.streams,
+    keys: result.keys,
+    last_numbers: result.last_numbers,
+  }
+
   claim result.streams.size >= @streams.size and result.used() >= @used()
 
   last = steps.last() else return self
@@ -200,7 +267,7 @@ internal proof fn Batch.first_steps(self, steps: [Step], count: Int) {
 
 // It makes no difference whether a stream is opened before or after appends to the others.
 internal proof fn Batch.open_first(self, opening: Step, steps: [Step]) {
-  require opening is not :append(_, _)
+  require opening is :open | :ask(_)
   require every step in steps { step is :append(_, _) and @allows(step) }
   decreases steps.size
 
@@ -210,13 +277,29 @@ internal proof fn Batch.open_first(self, opening: Step, steps: [Step]) {
   if steps.size > 0 { @open_first(opening, steps[..steps.size - 1]) }
 }
 
+// Nor whether a last number is set before or after them.
+internal proof fn Batch.set_last_first(self, number: Int, n: u64, steps: [Step]) {
+  require number >= 0
+  require every step in steps { step is :append(_, _) }
+  decreases steps.size
+
+  claim @with_steps(steps).last_numbers == @last_numbers
+  claim @with_last_number(number, n).with_steps(steps)
+    == @with_steps(steps).with_last_number(number, n)
+
+  if steps.size > 0 { @set_last_first(number, n, steps[..steps.size - 1]) }
+}
+
+internal spec fn Batch.byte_count(self) -> Int { @streams.sum(bytes => bytes.size) }
+
 internal spec fn Batch.length(self, number: Int) -> Int {
   if @has(number) { @streams[number].size } else { 0 }
 }
 
 // Whether some steps make a record that's within the limits: they open or append to at most that
 // many different streams, and append at most that many bytes in all. Only the keys that are new
-// count toward the limits on keys, and each of those opens a stream.
+// count toward the limits on keys, and each of those opens a stream. A gap's bytes are its
+// varint's.
 internal spec fn Batch.permits(self, steps: [Step]) -> Bool {
   keys = @with_steps(steps).keys
   new_keys = key_count(keys) - key_count(@keys)
@@ -224,13 +307,14 @@ internal spec fn Batch.permits(self, steps: [Step]) -> Bool {
         + new_keys
         + range_list(0, @streams.size).count(number => steps.any(step => step.appends_to(number)))
       <= @largest_record.streams
-    and steps.sum(step => step.size()) <= @largest_record.bytes
+    and @with_steps(steps).byte_count() - @byte_count() <= @largest_record.bytes
     and new_keys <= @largest_record.keys
     and key_bytes(keys) - key_bytes(@keys) <= @largest_record.key_bytes
 }
 
-pub spec fn Step.appends_to(self, number: Int) -> Bool { self is :append(to, _) and to == number }
-
-pub spec fn Step.size(self) -> Int {
-  if self is :append(_, bytes) { bytes.size } else { 0 }
+pub spec fn Step.appends_to(self, number: Int) -> Bool {
+  match self {
+    :open | :ask(_) => false
+    :append(to, _) | :gap(to, _) => to == number
+  }
 }

@@ -484,6 +484,26 @@ pub spec fn Layout.keyed(self, key: [u8], key_starts: [Int], memory: [u8]) -> La
   after
 }
 
+// Sets a stream's last number, which isn't kept in the pool's memory.
+pub spec fn Layout.with_last_number(self, number: Int, n: u64) -> Layout {
+  require @is_sound(), number >= 0
+
+  claim result.is_sound()
+
+  after = Layout { ..self, batch: @batch.with_last_number(number, n) }
+  prove every other in 0..@chains.size {
+    every i in 0..@chains[other].size { after.holds(other, i) }
+  } by {
+    @slice(other, i)
+    still_holds(self, after, other, i)
+  }
+
+  proof unfold @has_chains()
+  proof unfold after.has_chains()
+  proof still_has_keys(self, after, number)
+  after
+}
+
 // Appends bytes that fit in the stream's last slice, and have been written there in `memory`.
 pub spec fn Layout.written(self, number: Int, part: [u8], memory: [u8]) -> Layout {
   require @is_sound(), @batch.has(number)

@@ -8,7 +8,13 @@ import ./reserve
 import ./slices { Found, Full, Pool, Stream, Writer }
 
 // A call names its stream by number, so that it can name one that an earlier call opens.
-pub type Call = open | ask(List<u8>) | byte(Size, u8) | bytes(Size, List<u8>) | varint(Size, u64)
+pub type Call =
+  | open
+  | ask(List<u8>)
+  | byte(Size, u8)
+  | bytes(Size, List<u8>)
+  | varint(Size, u64)
+  | gap(Size, u64)
 
 spec fn Call.step(self) -> Step {
   match self {
@@ -17,12 +23,13 @@ spec fn Call.step(self) -> Step {
     :byte(number, byte) => :append(number, [byte])
     :bytes(number, bytes) => :append(number, bytes)
     :varint(number, n) => :append(number, leb128.encoding(n))
+    :gap(number, n) => :gap(number, n)
   }
 }
 
 spec fn steps_of(calls: [Call]) -> List<Step> { calls.map(call => call.step()) }
 
-// Each append is to a stream that's open by then.
+// Each append is to a stream that's open by then, and no gap's number is less than the last.
 spec fn are_allowed(start: Batch, steps: [Step]) -> Bool {
   every i in 0..steps.size { start.with_steps(steps[..i]).allows(steps[i]) }
 }
@@ -61,6 +68,7 @@ fn call_pool(edit pool: Pool, call: Call) fails Full {
     :byte(number, byte) => pool.append_byte(pool.stream(number), byte)
     :bytes(number, bytes) => pool.append(pool.stream(number), bytes)
     :varint(number, n) => pool.append_varint(pool.stream(number), n)
+    :gap(number, n) => pool.append_gap(pool.stream(number), n)
   }
 }
 
@@ -101,6 +109,10 @@ pub fn writer_agrees(edit writer: Writer, edit pool: Pool, call: Call) -> Bool {
       succeeded(() => writer.append_varint(stream, n))
         == succeeded(() => pool.append_varint(twin, n))
     }
+    :gap(number, n) => {
+      (stream, twin) = (writer.target.stream(number), pool.stream(number))
+      succeeded(() => writer.append_gap(stream, n)) == succeeded(() => pool.append_gap(twin, n))
+    }
   }
 
   is_same and writer.needs_flush() == pool.needs_flush()
@@ -111,7 +123,7 @@ inline fn succeeded(call: fn() fails Full) -> Bool {
   true
 }
 
-// So do reading and releasing the pool that the writer lends.
+// So do getting a last number, and reading and releasing the pool that the writer lends.
 pub fn lent_pool_agrees(edit writer: Writer, edit pool: Pool, number: Size) -> Bool {
   require number < pool.stream_count()
   proved require writer.batch() == pool.batch()
@@ -119,7 +131,9 @@ pub fn lent_pool_agrees(edit writer: Writer, edit pool: Pool, number: Size) -> B
   claim result and writer.batch() == pool.batch()
 
   (stream, twin) = (writer.target.stream(number), pool.stream(number))
-  is_same = writer.pool().read(stream) == pool.read(twin)
+  is_same = writer.last_number(stream) == pool.last_number(twin)
+    and writer.pool().last_number(stream) == pool.last_number(twin)
+    and writer.pool().read(stream) == pool.read(twin)
     and writer.pool().key_of(stream) == pool.key_of(twin)
     and writer.pool().used == pool.used
   writer.pool().release()

@@ -1,6 +1,9 @@
 // Proves that the reserve covers any record within the limits.
-import ./batch { Batch, Step, footprint, key_bytes, key_count, slices_for }
-import ./schedule { RecordSize, Schedule, cursor_size, link_size, moved_size, room_for_keys }
+import ./batch { Batch, Step, footprint, key_bytes, key_count, last_count, slices_for }
+import ./schedule {
+  RecordSize, Schedule, cursor_size, last_number_size, link_size, moved_size, room_for_keys,
+  room_for_last_numbers,
+}
 
 pub proof fn permitted_record_fits(batch: Batch, steps: [Step]) {
   require batch.permits(steps)
@@ -12,6 +15,7 @@ pub proof fn permitted_record_fits(batch: Batch, steps: [Step]) {
   later = batch.with_steps(steps)
   effect_of_steps(batch, steps)
   effect_on_keys(batch, steps)
+  bound_on_last_numbers(batch, steps)
 
   // A stream only grows if a step appends to it.
   prove range_list(0, batch.streams.size)
@@ -33,8 +37,6 @@ proof fn effect_of_steps(batch: Batch, steps: [Step]) {
       + steps.count(step => step is :open)
       + key_count(later.keys)
       - key_count(batch.keys)
-  claim later.streams.sum(bytes => bytes.size)
-    <= batch.streams.sum(bytes => bytes.size) + steps.sum(step => step.size())
   claim every number in 0..batch.streams.size {
     later.length(number) == batch.length(number)
       or (later.length(number) > batch.length(number)
@@ -57,13 +59,64 @@ proof fn effect_on_keys(batch: Batch, steps: [Step]) {
   if steps.size > 0 { effect_on_keys(batch, steps[..steps.size - 1]) }
 }
 
-// An append takes no more room than the steps that its bytes could be cut into.
+// A stream only gets a last number with a byte, and gets at most one.
+proof fn effect_on_last_numbers(batch: Batch, steps: [Step], end: Int) {
+  require end >= batch.with_steps(steps).streams.size
+  decreases steps.size
+
+  spec later = batch.with_steps(steps)
+  spec count = last_count(later.last_numbers) - last_count(batch.last_numbers)
+  claim count <= later.byte_count() - batch.byte_count()
+  claim count == range_list(0, end).count(number => gains_last(batch, later, number))
+  claim every number in 0..end {
+    later.last_of(number) == batch.last_of(number)
+      or (later.last_of(number) is not none and steps.any(step => step.appends_to(number)))
+  }
+
+  if steps.size == 0 { return }
+  earlier = batch.with_steps(steps[..steps.size - 1])
+  effect_on_last_numbers(batch, steps[..steps.size - 1], end)
+  if steps[steps.size - 1] is :gap(to, n) and earlier.allows_gap(to, n) {
+    count_differs_at(
+      range_list(0, end),
+      to,
+      number => gains_last(batch, earlier, number),
+      number => gains_last(batch, batch.with_steps(steps), number),
+    )
+  } else {
+    count_same(
+      range_list(0, end),
+      number => gains_last(batch, earlier, number),
+      number => gains_last(batch, batch.with_steps(steps), number),
+    )
+  }
+}
+
+spec fn gains_last(batch: Batch, later: Batch, number: Int) -> Bool {
+  batch.last_of(number) is none and later.last_of(number) is not none
+}
+
+proof fn bound_on_last_numbers(batch: Batch, steps: [Step]) {
+  require batch.permits(steps)
+
+  spec count = last_count(batch.with_steps(steps).last_numbers) - last_count(batch.last_numbers)
+  claim count * last_number_size <= room_for_last_numbers(batch.largest_record)
+
+  later = batch.with_steps(steps)
+  effect_of_steps(batch, steps)
+  effect_on_last_numbers(batch, steps, later.streams.size)
+  range_list_join(0, batch.streams.size, later.streams.size)
+  prove range_list(0, batch.streams.size).count(number => gains_last(batch, later, number))
+    <= range_list(0, batch.streams.size).count(number => steps.any(step => step.appends_to(number)))
+}
+
+// An append and a last number take no more room than the steps that its bytes could be cut into.
 pub proof fn bound_on_append(plan: Schedule, length: Int, added: Int, steps: Int, max_size: u8) {
   require steps >= 0, 0 <= added <= steps * max_size
   decreases steps
 
   claim footprint(plan, length + added) - footprint(plan, length)
-    <= steps * plan.step_size(max_size)
+    <= steps * (plan.step_size(max_size) - last_number_size)
 
   if steps > 0 {
     first = min(added, max_size)
@@ -147,7 +200,8 @@ pub proof fn reserve_covers_any_record(plan: Schedule, record: RecordSize, growt
   require growths.sum(growth => growth.count) <= record.bytes
   require are_valid(plan, growths)
 
-  claim cost(plan, growths) + room_for_keys(record) <= plan.reserve_for(record)
+  claim cost(plan, growths) + room_for_keys(record) + room_for_last_numbers(record)
+    <= plan.reserve_for(record)
 
   prove every split in 0..plan.sizes.size {
     cost(plan, growths) <= plan.bound_for(record, split)

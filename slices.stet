@@ -24,7 +24,7 @@ must only panic explicitly
 
 import clock
 import leb128
-import ./batch { is_before, pieces }
+import ./batch { is_before, last_count, pieces }
 import ./keys { Keys }
 import ./lasts { LastNumbers }
 import ./layout { Layout, Place, is_linked, level_at }
@@ -125,9 +125,13 @@ pub unique type Pool {
       - @layout.gap_end()
       + cursor_size * @cursors.size
       + (key_overhead - keys.header_size) * @keys.count
+      + last_number_size * last_count(@lasts.plain)
 
   // Its table has its keys.
   claim @keys.plain == @layout.batch.keys and @layout.key_starts == @keys.starts
+
+  // It has its streams' last numbers, and none for a stream that isn't open yet.
+  claim @lasts.plain == @layout.batch.last_numbers and @lasts.plain.size <= @cursors.size
 
 // Only a new pool draws a random number.
 claim never uses Random except [Pool.new]
@@ -444,6 +448,8 @@ pub inline fn Pool.append_varint(edit self, stream: Stream, n: u64) fails Full {
 pub inline fn Pool.last_number(self, stream: Stream) -> u64? {
   require @has(stream), "the stream has been released, or is another pool's"
 
+  claim result == @batch().last_of(@number_of(stream))
+
   @lasts.get(@number_of(stream))
 }
 
@@ -453,6 +459,12 @@ pub inline fn Pool.append_gap(edit self, stream: Stream, n: u64) fails Full {
   require @has(stream), "the stream has been released, or is another pool's"
   require n >= (@last_number(stream) else 0), "the number is less than the stream's last"
 
+  spec wanted = (old self).batch().with_gap((old self).number_of(stream), n)
+  claim fails == not wanted.fits()
+  claim if succeeds { @batch() == wanted }
+  claim if fails { identical(self, old self) }
+  claim terminates
+
   number = @number_of(stream)
   last = @lasts.get(number) else return @put_first_gap(number, n)
   @put_varint(number, n - last)
@@ -461,8 +473,16 @@ pub inline fn Pool.append_gap(edit self, stream: Stream, n: u64) fails Full {
 
 // The varint and the last number have to fit together, so that's tested before either goes in.
 fn Pool.put_first_gap(edit self, number: Int, n: u64) fails Full {
+  proved require @batch().has(number) and @batch().last_of(number) is none
+
+  spec wanted = (old self).batch().with_gap(number, n)
+  claim fails == not wanted.fits()
+  claim if succeeds { @batch() == wanted }
+  claim if fails { identical(self, old self) }
+
   (bytes, size) = varint.to_bytes(n)
-  if @room_to_append(number, size) + last_number_size > @room() { fail Full {} }
+  proof @layout.cost_of_append(number, bytes[..size])
+  if @room_to_append(number, size) > @room() - last_number_size { fail Full {} }
 
   @append_run(number, bytes[..size])
   @set_last_number(number, n)
@@ -470,16 +490,28 @@ fn Pool.put_first_gap(edit self, number: Int, n: u64) fails Full {
 
 // The part of a gap that isn't its varint. The caller has made sure that it fits.
 internal inline fn Pool.set_last_number(edit self, number: Int, n: u64) {
+  proved require @batch().has(number) and @batch().with_last_number(number, n).fits()
+
+  claim @batch() == (old self).batch().with_last_number(number, n)
+  claim @origin == old @origin and @first_id == old @first_id
+
   if @lasts.get(number) is none {
     @lasts.add(number, n)
     @used += last_number_size
   } else {
     @lasts.replace(number, n)
   }
+
+  @layout = proof_only(@layout.with_last_number(number, n))
 }
 
 // The total size of the new slices that a stream needs for `count` more bytes.
 fn Pool.room_to_append(self, number: Int, count: Size) -> Int {
+  proved require @batch().has(number)
+
+  claim result == @layout.room_needed(number, count)
+
+  proof @layout.tail(number)
   at = Int(@cursors[number])
   free = count_zeros(@memory, at, count)
   if free == count { return 0 }

@@ -9,6 +9,7 @@
 import leb128
 import ./batch { Batch, Step }
 import ./reserve
+import ./schedule { last_number_size }
 import ./slices { Found, Full, Pool, Stream }
 
 const slot_count = 4096
@@ -37,6 +38,7 @@ pub unique type Writer {
 } where count <= limit <= slot_count
   claim are_queued(@appends[..@count], @target.stream_count(), @limit)
   claim @batch().streams.size == @target.stream_count() and @batch().keys == @target.batch().keys
+  claim @batch().last_numbers == @target.batch().last_numbers
 
   // There's room for what's queued, and for a step in each free slot, without a flush.
   claim @limit == 0 or @batch().has_steps_left(@limit - @count, slot_size)
@@ -187,6 +189,8 @@ pub inline fn Writer.append_varint(edit self, stream: Stream, n: u64) fails Full
 pub inline fn Writer.last_number(self, stream: Stream) -> u64? {
   require @has(stream), "the stream has been released, or is another pool's"
 
+  claim result == @batch().last_of(@number_of(stream))
+
   @target.last_number(stream)
 }
 
@@ -195,10 +199,21 @@ pub inline fn Writer.append_gap(edit self, stream: Stream, n: u64) fails Full {
   require @has(stream), "the stream has been released, or is another pool's"
   require n >= (@last_number(stream) else 0), "the number is less than the stream's last"
 
+  spec wanted = (old self).batch().with_gap((old self).number_of(stream), n)
+  claim fails == not wanted.fits()
+  claim @batch() == if succeeds { wanted } else { (old self).batch() }
+  claim if old @count < old @limit {
+    @count == old @count + 1 and @target.batch().streams == (old @target).batch().streams
+  }
+
+  claim terminates
+
   if @count == @limit { return @directly((edit pool) => pool.append_gap(stream, n)) }
 
   gap = n - (@last_number(stream) else 0)
+  proof @has_room(stream, leb128.encoding(gap), 1)
   @push(stream, :varint(gap))
+  proof @target.batch().set_last_first(@number_of(stream), n, steps_of(@appends[..@count], @runs))
   @target.set_last_number(@number_of(stream), n)
 }
 
@@ -324,11 +339,14 @@ spec fn steps_of(appends: [Append], runs: [u8]) -> List<Step> {
   appends.map(append => Step.append(append.number, append.payload.bytes(runs)))
 }
 
-// An append that takes this many slots leaves room for the steps in the others.
+// An append that takes this many slots leaves room for the steps in the others, even if it brings
+// a new last number.
 proof fn Writer.has_room(self, stream: Stream, bytes: [u8], slots: Int) {
   require @has(stream), 0 < slots <= @limit - @count, bytes.size <= slots * slot_size
 
-  claim @with_bytes(stream, bytes).has_steps_left(@limit - @count - slots, slot_size)
+  spec after = @with_bytes(stream, bytes)
+  claim after.has_steps_left(@limit - @count - slots, slot_size)
+  claim after.used() + last_number_size <= @batch().used() + slots * after.plan.step_size(slot_size)
 
   length = @batch().length(@target.number_of(stream))
   reserve.bound_on_append(@batch().plan, length, bytes.size, slots, slot_size)
