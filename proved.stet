@@ -141,6 +141,72 @@ pub fn lent_pool_agrees(edit writer: Writer, edit pool: Pool, number: Size) -> B
   is_same
 }
 
+// If a stream is given only gaps, adding them up in turn gives back its numbers, however many there
+// are and whatever other streams are given between them.
+pub fn gaps_add_up(edit pool: Pool, calls: [Call]) -> ProofOnly<Bool> fails Full {
+  spec start = (old pool).batch().opened()
+  proved require are_allowed(start, steps_of(calls))
+  proved require has_only_gaps(steps_of(calls), pool.stream_count())
+
+  claim if succeeds { result }
+
+  number = pool.stream_count()
+  _ = pool.open()
+  proof gaps_read_back(pool.batch(), steps_of(calls), number, [])
+  write_record(edit pool, calls)
+  bytes = pool.read(pool.stream(number))
+  proof_only(added_up(bytes, 0) == numbers_given(steps_of(calls), number))
+}
+
+spec fn has_only_gaps(steps: [Step], number: Int) -> Bool {
+  every step in steps { step is :gap(_, _) or not step.appends_to(number) }
+}
+
+spec fn numbers_given(steps: [Step], number: Int) -> List<Int> {
+  decreases steps.size
+
+  last = steps.last() else return []
+  earlier = numbers_given(steps[..steps.size - 1], number)
+  if last is :gap(to, n) and to == number { earlier + [Int(n)] } else { earlier }
+}
+
+// Reads varints as std's `leb128.read` does, and gives the total after each.
+spec fn added_up(bytes: [u8], total: Int) -> List<Int> {
+  decreases bytes.size
+
+  size = leb128.end(bytes, 0)
+  if size == 0 { return [] }
+  next = total + leb128.first(bytes)
+  [next] + added_up(bytes[size..], next)
+}
+
+proof fn gaps_read_back(start: Batch, steps: [Step], number: Int, rest: [u8]) {
+  require start.has(number), start.length(number) == 0, start.last_of(number) is none
+  require are_allowed(start, steps), has_only_gaps(steps, number)
+  decreases steps.size
+
+  spec after = start.with_steps(steps)
+  claim added_up(after.streams[number] + rest, 0)
+    == numbers_given(steps, number) + added_up(rest, after.last_of(number) else 0)
+
+  step = steps.last() else return
+  earlier = steps[..steps.size - 1]
+  prove every i in 0..earlier.size { earlier[..i] == steps[..i] }
+  before = start.with_steps(earlier)
+  prove before.allows(step)
+  if step is :gap(to, n) and to == number {
+    last = before.last_of(number) else 0
+    more = leb128.encoding(n - last) + rest
+    gaps_read_back(start, earlier, number, more)
+    leb128.reads_back(more, u64(n - last))
+    prove more[leb128.end(more, 0)..] == rest
+    prove added_up(more, last) == [Int(n)] + added_up(rest, n)
+    prove start.with_steps(steps).streams[number] + rest == before.streams[number] + more
+  } else {
+    gaps_read_back(start, earlier, number, rest)
+  }
+}
+
 // The rest are about the harm that must never happen. They use only what a caller can see, so they
 // don't depend on the plain version being right.
 
@@ -220,6 +286,58 @@ pub fn release_forgets_keys(edit pool: Pool, key: [u8]) -> Bool {
 
   pool.release()
   pool.find(key) is none and pool.streams_by_key().is_empty()
+}
+
+// Whatever a stream already holds, a gap that's read from where it ended takes the old last number
+// to the new one. A gap that fails changes neither, and no gap changes another stream.
+pub fn gap_harms_nothing(
+  edit pool: Pool,
+  stream: Stream,
+  other: Stream,
+  n: u64,
+) -> ProofOnly<Bool> {
+  require pool.has(stream), pool.has(other), other != stream
+  require n >= (pool.last_number(stream) else 0)
+
+  claim result
+
+  (before, last) = (pool.read(stream), pool.last_number(stream))
+  (other_before, other_last) = (pool.read(other), pool.last_number(other))
+  has_fit = succeeded(() => pool.append_gap(stream, n))
+  (after, other_after) = (pool.read(stream), pool.read(other))
+  (new_last, new_other_last) = (pool.last_number(stream), pool.last_number(other))
+  proof if has_fit { leb128.reads_back(after[before.size..], n - (last else 0)) }
+  proof_only(
+    other_after == other_before
+      and new_other_last == other_last
+      and if has_fit {
+        before.is_prefix_of(after)
+          and added_up(after[before.size..], last else 0) == [Int(n)]
+          and new_last == n
+      } else {
+        after == before and new_last == last
+      }
+  )
+}
+
+// Only a gap changes a last number.
+pub fn other_calls_keep_last_number(edit pool: Pool, stream: Stream, call: Call) -> Bool {
+  require pool.has(stream), call is not :gap(_, _)
+  proved require pool.batch().allows(call.step())
+
+  claim result
+
+  last = pool.last_number(stream)
+  _ = succeeded(() => call_pool(edit pool, call))
+  pool.last_number(stream) == last
+}
+
+// No stream starts with a last number, so none is left from an earlier batch.
+pub fn new_stream_has_no_last_number(edit pool: Pool, key: [u8]) -> Bool fails Full {
+  claim if succeeds { result }
+
+  (stream, found) = (pool.open(), pool.find_or_open(key))
+  pool.last_number(stream) is none and (not found.is_new or pool.last_number(found.stream) is none)
 }
 
 // A stream stays valid, with its bytes, as its pool goes into a Writer, is lent and comes back.
