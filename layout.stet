@@ -132,9 +132,7 @@ proof fn still_has_keys(before: Layout, after: Layout, written: Int) {
   claim after.has_keys()
 
   // No key's bytes were written, and no new slice is over them.
-  prove every number in 0..after.key_starts.size { after.keeps_key(number) } by {
-    still_keeps_key(before, after, written, number)
-  }
+  prove every number in 0..after.key_starts.size { after.keeps_key(number) }
 }
 
 pub spec fn Layout.has_chains(self) -> Bool {
