@@ -193,18 +193,19 @@ of varints take 83 MB in the pool and 114 MB in Lists, and about twice as long t
 
 ## What's proved
 The claims compare a pool with a plain list for each stream (batch.stet). They cover every schedule,
-every capacity and any order of calls. proved.stet has the rules about more than one call.
+every capacity and any order of calls. proved.stet has the rules about more than one call. The
+proofs assume that std's code, such as its sort, works as its authors say.
 
 - **A stream reads back exactly what was appended,** by `read` or by `chunks`. An append adds its
   bytes to the end of one stream, and changes no other. A varint's bytes are std's LEB128.
 - **Adding up a stream's gaps in turn gives back the numbers that it was given,** whatever other
-  streams are given between them. Among other bytes too, each gap reads back as the step from the
-  old last number to the new. A stream starts with no last number, and only its own gaps change it.
+  streams are given between them. If you mix in other appends, each gap is still the new number less
+  the last, but your reader has to know which bytes are gaps. A stream starts with no last number,
+  and only its own gaps change it.
 - **A key always gives the same stream in its batch, and different keys never share one,** whatever
   their hashes are. `find_or_open` opens a stream just when the key is new, says so, and changes no
   other stream's bytes or key. `find` finds just the batch's keys, and `key_of` gives each back.
-- **The list has each of the batch's keys once, in order.** That std's sort works as its authors say
-  is assumed.
+- **`streams_by_key` lists each of the batch's keys once, in order.**
 - **Slices follow the schedule.** `used` is always just the offsets and slices that the streams'
   lengths call for, and the charges for keys and last numbers, and is within the capacity. Chunks
   are cut where those slices end.
@@ -212,21 +213,23 @@ every capacity and any order of calls. proved.stet has the rules about more than
   key or last number and uses no room. `Pool.new` fails only for a bad capacity or schedule, or a
   reserve that's over the capacity, and its failure's type says which.
 - **A permitted record always fits.** If `needs_flush` is false, no call fails in a record that
-  opens or appends to no more streams, appends no more bytes, and adds no more keys or keys' bytes,
-  than you declared. Any of its appends may be first gaps. `needs_flush` is true just when the room
-  is less than the reserve.
-- **A release leaves nothing behind.** All the room is back, the memory is zeros, no key is found or
-  listed, and the pool never again takes a released stream for a current one.
+  keeps within the streams, bytes, keys and keys' bytes that you declared, even if all its appends
+  are first gaps. `needs_flush` is true just when the room is less than the reserve.
+- **Nothing from a released batch turns up in the next.** All the room is back, no key is found or
+  listed, and the pool never again takes a released stream for a current one. The block that held
+  the streams and keys is zeros. But a release doesn't wipe last numbers or a Writer's queue, so
+  those can stay in the process's memory, where no call reads them.
 - **A Writer gives its pool's results:** the same stream numbers, keys, bytes, last numbers,
   failures and requests for a flush, at the same calls. A queued append can't fail.
 - **A Writer queues an append whenever its queue has room,** including a varint or a gap of any
-  size. Asking for a key leaves those appends waiting, if the key is old or the free slots have room
-  for it.
-- **A pool is unlikely to take another's stream.** It numbers its streams from a random origin, and
-  at most a billionth of the origins would make it take a given stream, however many it holds. That
-  std's `clock.random_id` draws them evenly and independently is assumed.
-- **With its own streams, chance changes no result.** The plain lists have no origin, and the rules
-  above hold for every one. A stream keeps its bytes as its pool goes through a Writer and back.
+  size. A run of bytes needs room for each byte, so one of 4,096 or more is never queued. Asking for
+  a key leaves the queued appends waiting, if the batch has that key or the queue has room for it.
+  That the queue gets any room is only tested.
+- **A pool is unlikely to take another's stream.** Each pool draws a random number when it's made,
+  and at most one draw in a billion would make it take a given stream, however many it holds. That
+  std's `clock.random_id` draws evenly and independently is assumed.
+- **With its own streams, chance changes no result.** The other rules hold whichever number a pool
+  draws. A stream keeps its bytes as its pool goes through a Writer and back.
 - **No offset or sum in the package goes out of range,** even in the prefetching. Most of those
   guards are still in the built code, but they can't fail.
 - `append`, `append_byte` and `append_varint` never allocate from the heap, even if they empty a
