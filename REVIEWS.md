@@ -31,3 +31,31 @@ All but the last were from another project that imports the package.
    and release. Both are still in the queue's memory. The lists of last numbers are also emptied
    without being zeroed. No call can read any of that, so it only matters if you count on a release
    to erase private data. README said "the memory is zeros", which is true only of the pool's block.
+
+## 2027-01-07, second review, at fedefd5
+**I found no bug,** and nothing new for the owner to decide. The two points above are still open.
+
+### What I tried
+I looked where the review above didn't. All but the first were from a project that imports the
+package.
+- The ticket's "no slower, and takes no more memory", against 37bf18c. With no gaps,
+  bench/registry.stet and the old bench/words.stet run the same number of instructions to within
+  0.1%. Those and bench/numbers.stet peak within 1 MiB of before. Runs of one batch give the same
+  output. Runs of two give another hash, as they would with point 1's earlier flush.
+- Other builds. Keys, gaps past 2^63 and runs, over several batches, match plain lists in a
+  development build, a plain build, a release and JavaScript. In a release, ten calls each stop at
+  the caller's line for a released stream and for another pool's. So does a smaller number.
+- Tasks and cores. The same load passes in tasks, on several cores and in `tasks.isolated`. Sixteen
+  readers on several cores list and read one pool. Of 2,000 pools made on several cores, no two gave
+  equal streams. Thousands of keys that branch off one long key sort in a task and in JavaScript.
+- Swapping two Writers' pools, and reversing a list of 50 Writers, with appends in their queues. No
+  append was lost or misplaced.
+- The reserve, for 60,000 drawn schedules and records, far larger than tests/flush.tests draws: up
+  to 16 million streams and keys. Against costly records worked out in Python, it was never too
+  small, and at most twice their cost. NOTES.md allows three times.
+- Times, with one argument changed: schedules from `[5]` to `[8, 400 << 20]`, runs of 1 to 4,095
+  bytes, and lending the pool after every append. None was out of proportion to its slices and
+  bytes. For each of 13 patterns of nearly equal keys, the slowest of 300 pools' seeds took at most
+  2.2 times the median.
+- Getting around the interface. Copying a pool, forging a stream, calling the internal appends,
+  setting `used` and appending a key that's borrowed from the same pool don't compile.
