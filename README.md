@@ -71,6 +71,8 @@ to build a small address index. The results are the same.
   repeats. A size includes the 4 bytes of a link, and each stream takes 4 more for its offset.
 - `open`, `find_or_open` and the appends fail with `Full` if they don't fit. That can only happen if
   you ignore `needs_flush`, or write a larger record than you declared.
+- A record is all that you write between two checks of `needs_flush`. A pool whose capacity is less
+  than its reserve is refused. A Writer's queue isn't counted in the capacity.
 - A `Stream` is 8 bytes, and belongs to the pool that opened it. It stays valid when that pool goes
   into a Writer, is lent or comes back out. Using it after its release always panics.
 - Using a stream with any other pool panics too, even one that was made alike or replaces its own,
