@@ -28,6 +28,23 @@ test "a pool is refused if it couldn't promise room for even one record" {
   expect Pool.new(1 << 32, huge, [5, 1 << 32]) fails RecordTooLarge { .. }
 }
 
+test "a pool of just its reserve is made, and asks for a flush once anything is used" {
+  record = RecordSize { streams: 50, bytes: 1000 }
+  refusal = {
+    _ = Pool.new(53_331, record)
+    "accepted"
+  } catch e {
+    "{e}"
+  }
+
+  expect refusal == "the largest record may need 53332 bytes, but the pool's capacity is 53331"
+
+  var pool = Pool.new(53_332, record)
+  expect not pool.needs_flush()
+  _ = pool.open()
+  expect pool.needs_flush()
+}
+
 test "a record beyond the limits is accepted while it fits" {
   var pool = Pool.new(100, RecordSize { streams: 1, bytes: 1 }, [8])
   stream = pool.open()

@@ -1,11 +1,8 @@
 // A gap is a number less the last one that its stream was given.
-import codec
 import sim
-import slices { Full, Pool, Stream }
+import slices { Full }
 import tasks
-import ./callers { each_caller }
-
-fn hex_of(pool: Pool, stream: Stream) -> Text { codec.hex(pool.read(stream)) }
+import ./callers { each_caller, hex_of }
 
 test "a first gap is from 0, and uses 8 bytes for the last number" {
   var caller = each_caller()

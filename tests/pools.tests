@@ -2,6 +2,7 @@
 import sim
 import slices { Pool, RecordSize, Stream, Writer }
 import tasks
+import ./callers { hex_of }
 
 fn new_pool() -> Pool { Pool.new(100_000, RecordSize { streams: 1, bytes: 10 }) }
 
@@ -113,6 +114,22 @@ test "a stream stays valid as its pool goes into a writer, is lent and comes bac
   var returned = writer.into_pool()
   returned.append(stream, "Lane")
   expect returned.read(stream) == "MillLane".bytes and stream == returned.stream(0)
+}
+
+test "two writers that swap their pools swap their streams, with what was queued for them" {
+  record = RecordSize { streams: 0, bytes: 0 }
+  var left = Writer.new(Pool.new(1 << 20, record)), right = Writer.new(Pool.new(1 << 20, record))
+  (first, second) = (left.open(), right.open())
+  left.append_gap(first, 7)
+  right.append_gap(second, 300)
+
+  swap(edit left.pool(), edit right.pool())
+  expect left.has(second) and not left.has(first)
+  expect right.has(first) and not right.has(second)
+
+  right.append_gap(first, 9)
+  left.append_gap(second, 301)
+  expect hex_of(right.pool(), first) == "0702" and hex_of(left.pool(), second) == "ac0201"
 }
 
 // Which of three pools a step is for.
