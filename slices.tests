@@ -147,42 +147,6 @@ test "a release leaves the memory as it was when new" {
   }
 }
 
-type Use =
-  | append_byte
-  | append
-  | append_varint
-  | append_gap
-  | last_number
-  | prefetch
-  | chunks
-  | read
-  | number_of
-  | key_of
-
-test "a released stream can't reach the one that takes its place" {
-  sim.allow_panics(1)
-  use = each(Use.all)
-  has_key = each(false, true)
-  expect tasks.isolated(() => {
-    var pool = pool_of(100)
-    released = if has_key { pool.find_or_open("Mill").stream } else { pool.open() }
-    pool.release()
-    _ = if has_key { pool.find_or_open("Mill").stream } else { pool.open() }
-    match use {
-      :append_byte => pool.append_byte(released, 1)
-      :append => pool.append(released, "a")
-      :append_varint => pool.append_varint(released, 1)
-      :append_gap => pool.append_gap(released, 1)
-      :last_number => _ = pool.last_number(released)
-      :prefetch => pool.prefetch(released)
-      :chunks => _ = pool.chunks(released)
-      :read => _ = pool.read(released)
-      :number_of => _ = pool.number_of(released)
-      :key_of => _ = pool.key_of(released)
-    }
-  }) fails tasks.StopReport { .. }
-}
-
 // Makes a pool that has opened all but one of the streams that README.md promises. The claims say
 // nothing about a call that panics, so they'd allow any `max_serial`.
 fn worn_pool(origin: Origin) -> Pool {

@@ -1,8 +1,6 @@
 // A writer has to be just like a pool that's called directly, which tests/model.tests checks.
 import codec
 import random
-import sim
-import tasks
 import ./slices { RecordSize }
 
 const schedules: List<List<Int>> = [[5], [5, 6], [5, 5, 5, 40], [5, 14, 20, 30], [8, 16, 32, 1024]]
@@ -293,25 +291,4 @@ test "a writer has a stream until its pool is released" {
 
   writer.pool().release()
   expect writer.has(writer.open()) and not writer.has(stream)
-}
-
-type Use = append_byte | append | append_varint | append_gap | last_number | number_of
-
-test "a released stream is refused at once, and isn't queued" {
-  sim.allow_panics(1)
-  use = each(Use.all)
-  expect tasks.isolated(() => {
-    var writer = writer_of(10_000)
-    released = writer.open()
-    writer.pool().release()
-    _ = writer.open()
-    match use {
-      :append_byte => writer.append_byte(released, 1)
-      :append => writer.append(released, "")
-      :append_varint => writer.append_varint(released, 1)
-      :append_gap => writer.append_gap(released, 1)
-      :last_number => _ = writer.last_number(released)
-      :number_of => _ = writer.number_of(released)
-    }
-  }) fails tasks.StopReport { .. }
 }

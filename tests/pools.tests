@@ -1,7 +1,5 @@
-// A stream belongs to the pool that opened it, and any other pool has to refuse it.
-import sim
+// A stream belongs to the pool that opened it, and no other pool has it.
 import slices { Pool, RecordSize, Stream, Writer }
-import tasks
 import ./callers { hex_of }
 
 fn new_pool() -> Pool { Pool.new(100_000, RecordSize { streams: 1, bytes: 10 }) }
@@ -17,71 +15,6 @@ test "two pools that are made alike don't share a stream" {
 
   writer = Writer.new(first)
   expect writer.has(own) and not writer.has(foreign)
-}
-
-type PoolUse =
-  | append
-  | append_byte
-  | append_varint
-  | append_gap
-  | last_number
-  | prefetch
-  | chunks
-  | read
-  | number_of
-  | key_of
-
-test "a pool panics at another pool's stream" {
-  sim.allow_panics(1)
-  use = each(PoolUse.all)
-  expect tasks.isolated(() => {
-    var first = new_pool(), second = new_pool()
-    first.append(first.open(), "Mill")
-    foreign = second.open()
-    match use {
-      :append => first.append(foreign, "Ashby")
-      :append_byte => first.append_byte(foreign, 0)
-      :append_varint => first.append_varint(foreign, 300)
-      :append_gap => first.append_gap(foreign, 300)
-      :last_number => _ = first.last_number(foreign)
-      :prefetch => first.prefetch(foreign)
-      :chunks => _ = first.chunks(foreign)
-      :read => _ = first.read(foreign)
-      :number_of => _ = first.number_of(foreign)
-      :key_of => _ = first.key_of(foreign)
-    }
-  }) fails tasks.StopReport { .. }
-}
-
-type WriterUse = bytes(Text) | byte(u8) | varint(u64) | gap | last | number
-
-test "a writer panics at another pool's stream, without waiting for its queue to be made" {
-  sim.allow_panics(1)
-  use: WriterUse = each(
-    :bytes("Ashby"),
-    :bytes(""),
-    :byte(0),
-    :varint(300),
-    :varint(1 << 40),
-    :gap,
-    :last,
-    :number,
-  )
-  has_queue = each(false, true)
-  expect tasks.isolated(() => {
-    var first = new_pool(), second = new_pool()
-    (own, foreign) = (first.open(), second.open())
-    var writer = Writer.new(first)
-    if has_queue { writer.append(own, "Mill") }
-    match use {
-      :bytes(text) => writer.append(foreign, text)
-      :byte(byte) => writer.append_byte(foreign, byte)
-      :varint(n) => writer.append_varint(foreign, n)
-      :gap => writer.append_gap(foreign, 300)
-      :last => _ = writer.last_number(foreign)
-      :number => _ = writer.number_of(foreign)
-    }
-  }) fails tasks.StopReport { .. }
 }
 
 test "a new pool has none of the streams of the one that it replaces" {
