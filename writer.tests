@@ -1,20 +1,14 @@
-// A writer has to be just like a pool that's called directly, which tests/model.tests checks.
-import codec
+// Checks that a Writer gives the results of a pool that's called directly, and what waits in its
+// queue. It's tests/model.tests that checks such a pool against plain lists.
 import random
 import ./slices { RecordSize }
+import ./tests/helpers { hex_of, listed, succeeded }
 
 const schedules: List<List<Int>> = [[5], [5, 6], [5, 5, 5, 40], [5, 14, 20, 30], [8, 16, 32, 1024]]
 
 fn writer_of(capacity: Int) -> Writer {
   Writer.new(Pool.new(capacity, RecordSize { streams: 0, bytes: 0 }))
 }
-
-fn succeeded<E>(call: fn() fails E) -> Bool {
-  call() catch _ { return false }
-  true
-}
-
-fn listed(pool: Pool) -> List<Int> { pool.streams_by_key().map(stream => pool.number_of(stream)) }
 
 fn compare_key(edit writer: Writer, edit direct: Pool, key: [u8]) {
   expect writer.find(key).map(stream => writer.number_of(stream))
@@ -132,7 +126,7 @@ test "asking, looking up and numbering leave the queue as it is" {
   expect writer.target.read(mill).is_empty()
 
   pool = writer.pool()
-  expect pool.streams_by_key() == [lane, mill] and codec.hex(pool.read(mill)) == "ac02"
+  expect pool.streams_by_key() == [lane, mill] and hex_of(pool, mill) == "ac02"
 }
 
 test "a long key doesn't empty a queue whose pool has room for it" {
@@ -173,7 +167,7 @@ test "gaps wait in the queue, and a writer and its pool share their last numbers
   expect writer.count == 2 and writer.target.read(stream).is_empty()
 
   writer.pool().append_gap(stream, 31)
-  expect codec.hex(writer.pool().read(stream)) == "0a1401" and writer.last_number(stream) == 31
+  expect hex_of(writer.pool(), stream) == "0a1401" and writer.last_number(stream) == 31
 }
 
 test "a first gap of any size takes the last slot, and a last number needs none" {
@@ -219,7 +213,7 @@ test "large varints keep their places among bytes" {
   writer.append_byte(stream, 0)
 
   pool = writer.into_pool()
-  expect codec.hex(pool.read(stream)) == "01" + "fcffebcef402" + "ffffffffffffffffff01" + "00"
+  expect hex_of(pool, stream) == "01" + "fcffebcef402" + "ffffffffffffffffff01" + "00"
   expect pool.chunks(stream).map(chunk => chunk.size) == [4, 14] and pool.used == 28
 }
 
@@ -249,30 +243,6 @@ test "a flush is requested on time when each append takes the largest slice" {
 
   // The opens leave 98,200 bytes, and the reserve is 1,017.
   expect count == 98 and writer.pool().room() == 200
-}
-
-test "the largest varints bring a flush and a failure on time, with or without a writer" {
-  is_direct = each(false, true)
-  var writer = Writer.new(Pool.new(100_000, RecordSize { streams: 1, bytes: 10 }, [5, 1000]))
-  streams = List.filled_by(200, _ => writer.open())
-  for stream in streams { writer.append(stream, "full") }
-
-  for stream in streams[..98] {
-    expect not writer.needs_flush()
-    append_largest_varint(edit writer, stream, is_direct)
-  }
-
-  expect writer.needs_flush() and writer.pool().room() == 200
-  expect append_largest_varint(edit writer, streams[98], is_direct) fails Full {}
-  expect writer.pool().read(streams[98]) == "full".bytes
-}
-
-fn append_largest_varint(edit writer: Writer, stream: Stream, is_direct: Bool) {
-  if is_direct {
-    writer.pool().append_varint(stream, u64.max_value())
-  } else {
-    writer.append_varint(stream, u64.max_value())
-  }
 }
 
 test "a writer sees the room that was used while its pool was lent" {

@@ -1,5 +1,4 @@
 // Lets a test run twice, with and without a Writer.
-import codec
 import slices { Found, Pool, RecordSize, Stream, Writer }
 
 // Makes its calls through a Writer, or else straight to that Writer's pool.
@@ -50,5 +49,3 @@ pub fn Caller.append_gap(edit self, stream: Stream, n: u64) {
 pub fn Caller.last_number(edit self, stream: Stream) -> u64? {
   if @is_direct { @pool().last_number(stream) } else { @writer.last_number(stream) }
 }
-
-pub fn hex_of(pool: Pool, stream: Stream) -> Text { codec.hex(pool.read(stream)) }

@@ -3,7 +3,8 @@ import codec
 import sim
 import slices { Full, Pool, RecordSize }
 import tasks
-import ./callers { each_caller, hex_of }
+import ./callers { each_caller }
+import ./helpers { hex_of }
 
 test "a pool of no bytes refuses every stream, and can still be released" {
   var caller = each_caller(0)

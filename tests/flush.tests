@@ -1,6 +1,7 @@
 // A record within the limits has to fit whenever the pool isn't asking for a flush.
 import random
 import slices { Full, Pool, RecordSize, RecordTooLarge, Stream }
+import ./callers { each_caller }
 
 const schedules: List<List<Int>> = [[5], [9], [5, 6], [5, 5, 5, 40], [5, 14, 20, 30], [8, 16, 32]]
 
@@ -126,7 +127,7 @@ fn write_record(edit pool: Pool, record: RecordSize, has_gaps: Bool, edit rng: r
   }
 }
 
-test "a writer that flushes on request never finds the pool full" (
+test "a pool that's released whenever it asks for a flush is never full" (
   streams: StreamLimit,
   bytes: u8,
   keys: StreamLimit,
@@ -162,6 +163,21 @@ test "a record of first gaps fits until a flush is requested" {
   }
 
   expect pool.used >= 3 * 20
+}
+
+test "the largest varints bring a flush and a failure on time, with or without a writer" {
+  var caller = each_caller(100_000, [5, 1000], RecordSize { streams: 1, bytes: 10 })
+  streams = List.filled_by(200, _ => caller.open())
+  for stream in streams { caller.append(stream, "full") }
+
+  for stream in streams[..98] {
+    expect not caller.writer.needs_flush()
+    caller.append_varint(stream, u64.max_value())
+  }
+
+  expect caller.writer.needs_flush() and caller.pool().room() == 200
+  expect caller.append_varint(streams[98], u64.max_value()) fails Full {}
+  expect caller.pool().read(streams[98]) == "full".bytes
 }
 
 test "the reserve has room for a record's keys" {

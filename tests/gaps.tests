@@ -2,7 +2,8 @@
 import sim
 import slices { Full }
 import tasks
-import ./callers { each_caller, hex_of }
+import ./callers { each_caller }
+import ./helpers { hex_of }
 
 test "a first gap is from 0, and uses 8 bytes for the last number" {
   var caller = each_caller()

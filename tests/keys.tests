@@ -1,7 +1,8 @@
 // A key finds its stream, until its batch is released.
 import codec
-import slices { Found, Full, Pool, RecordSize, Stream }
+import slices { Found, Full, RecordSize, Stream }
 import ./callers { Caller, each_caller }
+import ./helpers { listed }
 
 fn Caller.open_new(edit self, key: [u8]) -> Stream {
   Found { stream, is_new } = @find_or_open(key)
@@ -71,8 +72,6 @@ test "keys are still found as the table grows, among streams that have none" {
     pool.release()
   }
 }
-
-fn listed(pool: Pool) -> List<Int> { pool.streams_by_key().map(stream => pool.number_of(stream)) }
 
 fn bytes_of(hex: Str) -> List<u8> { codec.from_hex(hex) else panic("the test's hex is valid") }
 

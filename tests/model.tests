@@ -2,6 +2,7 @@
 // package's users can.
 import leb128
 import slices { Pool, RecordSize, Stream }
+import ./helpers { succeeded }
 
 data Entry { bytes: List<u8>, number: Int }
 
@@ -112,11 +113,6 @@ type Growths = List<Growth> where 1 <= it.size <= 5
 
 fn sizes_from(growths: Growths) -> List<Int> {
   List.filled_by(growths.size, level => 5 + growths[..=level].sum(growth => Int(growth)))
-}
-
-fn succeeded<E>(call: fn() fails E) -> Bool {
-  call() catch _ { return false }
-  true
 }
 
 fn compare_ask(edit pool: Pool, edit model: Model, edit streams: List<Stream>, key: [u8]) {

@@ -1,6 +1,6 @@
 // A stream belongs to the pool that opened it, and no other pool has it.
 import slices { Pool, RecordSize, Stream, Writer }
-import ./callers { hex_of }
+import ./helpers { hex_of }
 
 fn new_pool() -> Pool { Pool.new(100_000, RecordSize { streams: 1, bytes: 10 }) }
 
