@@ -10,6 +10,73 @@ fn writer_of(capacity: Int) -> Writer {
   Writer.new(Pool.new(capacity, RecordSize { streams: 0, bytes: 0 }))
 }
 
+type Call = open | byte | varint | run | ask | gap
+
+// A mix has each call as often as it's to be drawn.
+const plain_mix = List.filled(3, Call.open)
+  + List.filled(9, Call.byte)
+  + List.filled(9, Call.varint)
+  + List.filled(3, Call.run)
+
+const mix_with_keys = plain_mix + List.filled(4, Call.ask)
+const mix_with_gaps = mix_with_keys + List.filled(8, Call.gap)
+const mixes: List<List<Call>> = [plain_mix, mix_with_keys, mix_with_gaps]
+
+// Makes one call on both, with the same random arguments. Numbers are of any size.
+fn compare_call(edit writer: Writer, edit direct: Pool, call: Call, edit rng: random.Rng) {
+  if direct.stream_count() == 0 and call != :ask { return compare_open(edit writer, edit direct) }
+
+  match call {
+    :open => compare_open(edit writer, edit direct)
+    :ask => {
+      key = List.filled(rng.below(1 << rng.below(9)), u8(rng.below(2)))
+      compare_key(edit writer, edit direct, key)
+    }
+    :byte => {
+      (stream, twin) = twins(writer, direct, busy_number(direct, edit rng))
+      byte = u8(rng.below(3))
+      expect succeeded(() => writer.append_byte(stream, byte))
+        == succeeded(() => direct.append_byte(twin, byte))
+    }
+    :varint => {
+      (stream, twin) = twins(writer, direct, busy_number(direct, edit rng))
+      n = rng.next() >> rng.between(0, 63)
+      expect succeeded(() => writer.append_varint(stream, n))
+        == succeeded(() => direct.append_varint(twin, n))
+    }
+    :run => {
+      (stream, twin) = twins(writer, direct, busy_number(direct, edit rng))
+      bytes = rng.bytes(rng.below(40))
+      expect succeeded(() => writer.append(stream, bytes))
+        == succeeded(() => direct.append(twin, bytes))
+    }
+    :gap => {
+      // Any stream is as likely as another, so that many gaps are their stream's first.
+      (stream, twin) = twins(writer, direct, rng.below(direct.stream_count()))
+      n = (direct.last_number(twin) else 0).saturating_add(rng.next() >> rng.between(0, 63))
+      expect succeeded(() => writer.append_gap(stream, n))
+        == succeeded(() => direct.append_gap(twin, n))
+      expect writer.last_number(stream) == direct.last_number(twin)
+    }
+  }
+}
+
+// Picks early streams more often, so that some grow long.
+fn busy_number(pool: Pool, edit rng: random.Rng) -> Int {
+  rng.below(1 + rng.below(pool.stream_count()))
+}
+
+fn twins(writer: Writer, direct: Pool, number: Int) -> (Stream, Stream) {
+  (writer.target.stream(number), direct.stream(number))
+}
+
+fn compare_open(edit writer: Writer, edit direct: Pool) {
+  opened = some(writer.open()) catch _ { none }
+  expected = some(direct.open()) catch _ { none }
+  expect opened.map(stream => writer.number_of(stream))
+    == expected.map(stream => direct.number_of(stream))
+}
+
 fn compare_key(edit writer: Writer, edit direct: Pool, key: [u8]) {
   expect writer.find(key).map(stream => writer.number_of(stream))
     == direct.find(key).map(stream => direct.number_of(stream))
@@ -18,16 +85,6 @@ fn compare_key(edit writer: Writer, edit direct: Pool, key: [u8]) {
   expected = some(direct.find_or_open(key)) catch _ { none }
   expect found.map(answer => (writer.number_of(answer.stream), answer.is_new))
     == expected.map(answer => (direct.number_of(answer.stream), answer.is_new))
-}
-
-// Gives a stream a gap of any size.
-fn compare_gap(edit writer: Writer, edit direct: Pool, edit rng: random.Rng) {
-  number = rng.below(direct.stream_count())
-  (stream, twin) = (writer.target.stream(number), direct.stream(number))
-  n = (direct.last_number(twin) else 0).saturating_add(rng.next() >> rng.between(0, 63))
-  expect succeeded(() => writer.append_gap(stream, n))
-    == succeeded(() => direct.append_gap(twin, n))
-  expect writer.last_number(stream) == direct.last_number(twin)
 }
 
 fn expect_same(pool: Pool, direct: Pool) {
@@ -41,48 +98,17 @@ fn expect_same(pool: Pool, direct: Pool) {
   expect listed(pool) == listed(direct)
 }
 
-// Gives a writer and a pool the same random steps. They ignore a request for a flush for a while,
-// so that the pool runs out.
-fn compare(capacity: Int, sizes: [Int], steps: Int, seed: u64, has_keys: Bool, has_gaps: Bool) {
+// Gives a writer and a pool the same random calls, in rounds of as many as the mix has. They ignore
+// a request for a flush for a little over a round, on average, so that the pool runs out.
+fn compare(capacity: Int, sizes: [Int], mix: [Call], rounds: Int, seed: u64) {
   record = RecordSize { streams: 1, bytes: 10 }
   var direct = Pool.new(capacity, record, sizes), rng = random.new(seed)
   var writer = Writer.new(Pool.new(capacity, record, sizes))
-  for _ in 0..steps {
-    kind = rng.below(8)
-    if kind == 0 or direct.stream_count() == 0 {
-      opened = some(writer.open()) catch _ { none }
-      expected = some(direct.open()) catch _ { none }
-      expect opened.map(stream => writer.number_of(stream))
-        == expected.map(stream => direct.number_of(stream))
-    } else {
-      number = rng.below(1 + rng.below(direct.stream_count()))
-      (stream, twin) = (writer.target.stream(number), direct.stream(number))
-      if kind <= 3 {
-        byte = u8(rng.below(3))
-        expect succeeded(() => writer.append_byte(stream, byte))
-          == succeeded(() => direct.append_byte(twin, byte))
-      } else if kind <= 6 {
-        n = rng.next() >> rng.between(0, 63)
-        expect succeeded(() => writer.append_varint(stream, n))
-          == succeeded(() => direct.append_varint(twin, n))
-      } else {
-        bytes = rng.bytes(rng.below(40))
-        expect succeeded(() => writer.append(stream, bytes))
-          == succeeded(() => direct.append(twin, bytes))
-      }
-    }
-
-    if has_keys and rng.below(6) == 0 {
-      compare_key(
-        edit writer,
-        edit direct,
-        List.filled(rng.below(1 << rng.below(9)), u8(rng.below(2))),
-      )
-    }
-
-    if has_gaps and rng.below(3) == 0 { compare_gap(edit writer, edit direct, edit rng) }
+  for _ in 0..rounds * mix.size {
+    call = mix[rng.below(mix.size)]
+    compare_call(edit writer, edit direct, call, edit rng)
     expect writer.needs_flush() == direct.needs_flush()
-    if direct.needs_flush() and rng.below(30) == 0 {
+    if direct.needs_flush() and rng.below(mix.size * 5 / 4) == 0 {
       expect_same(writer.pool(), direct)
       writer.pool().release()
       direct.release()
@@ -93,16 +119,14 @@ fn compare(capacity: Int, sizes: [Int], steps: Int, seed: u64, has_keys: Bool, h
 }
 
 test "a writer agrees with its pool as that fills and runs out" (spare: u8, seed: u64) {
-  (has_keys, has_gaps) = each((false, false), (true, false), (true, true))
-  for sizes in schedules {
-    compare(1100 + 10 * Int(spare), sizes, 600, seed, has_keys, has_gaps)
-  }
+  mix = mixes[each(0..mixes.size)]
+  for sizes in schedules { compare(1100 + 10 * Int(spare), sizes, mix, 25, seed) }
 }
 
 test "a writer agrees with its pool when its queue fills many times" {
   set_time_limit(120s)  // It's slow with `--coverage`, which checks the claims at each call.
-  (has_keys, has_gaps) = each((false, false), (true, false), (true, true))
-  compare(5 << 20, schedules[each(0..schedules.size)], 5 * slot_count, 1, has_keys, has_gaps)
+  (sizes, mix) = (schedules[each(0..schedules.size)], mixes[each(0..mixes.size)])
+  compare(5 << 20, sizes, mix, (5 * slot_count).ceil_div(plain_mix.size), 1)
 }
 
 test "appends wait in the queue until the pool is lent" {
