@@ -6,7 +6,7 @@ import ./schedule {
 }
 
 pub spec type Batch {
-  internal plan: Schedule,
+  internal schedule: Schedule,
   pub capacity: Int,
   pub largest_record: RecordSize,
   pub first_serial: Int = 0,  // How many streams the earlier batches had.
@@ -17,48 +17,53 @@ pub spec type Batch {
 
 // The total size of the slices, from one at `level` on, that `length` bytes are kept in. A slice
 // gives up one byte for its marker if it's the last, and otherwise four for its link.
-pub spec fn slices_for(plan: Schedule, level: Int, length: Int) -> Int {
-  require 0 <= level < plan.sizes.size
+pub spec fn slices_for(schedule: Schedule, level: Int, length: Int) -> Int {
+  require 0 <= level < schedule.sizes.size
   decreases length
 
-  claim result == plan.chain(level, length - moved_size)
-  claim result >= plan.sizes[level]
+  claim result == schedule.chain(level, length - moved_size)
+  claim result >= schedule.sizes[level]
 
-  size = plan.sizes[level]
+  size = schedule.sizes[level]
   if length < size { return size }
-  size + slices_for(plan, min(level + 1, plan.sizes.size - 1), length - (size - link_size))
+  size + slices_for(schedule, min(level + 1, schedule.sizes.size - 1), length - (size - link_size))
 }
 
-proof fn slices_grow(plan: Schedule, level: Int, length: Int, added: Int) {
-  require 0 <= level < plan.sizes.size, added >= 0
+proof fn slices_grow(schedule: Schedule, level: Int, length: Int, added: Int) {
+  require 0 <= level < schedule.sizes.size, added >= 0
   decreases length
 
-  claim slices_for(plan, level, length) <= slices_for(plan, level, length + added)
+  claim slices_for(schedule, level, length) <= slices_for(schedule, level, length + added)
 
-  size = plan.sizes[level]
+  size = schedule.sizes[level]
   if length >= size {
-    slices_grow(plan, min(level + 1, plan.sizes.size - 1), length - (size - link_size), added)
+    slices_grow(
+      schedule,
+      min(level + 1, schedule.sizes.size - 1),
+      length - (size - link_size),
+      added,
+    )
   }
 }
 
 // The pieces that those slices cut the bytes into.
-pub spec fn pieces(plan: Schedule, level: Int, bytes: [u8]) -> List<List<u8>> {
-  require 0 <= level < plan.sizes.size
+pub spec fn pieces(schedule: Schedule, level: Int, bytes: [u8]) -> List<List<u8>> {
+  require 0 <= level < schedule.sizes.size
   decreases bytes.size
 
   claim result.flat_map(piece => piece) == bytes
   claim every piece in result { piece.size > 0 }
 
-  size = plan.sizes[level]
+  size = schedule.sizes[level]
   if bytes.size == 0 { return [] }
   if bytes.size < size { return [bytes] }
   held = size - link_size
-  [bytes[..held]] + pieces(plan, min(level + 1, plan.sizes.size - 1), bytes[held..])
+  [bytes[..held]] + pieces(schedule, min(level + 1, schedule.sizes.size - 1), bytes[held..])
 }
 
 // What a stream of `length` bytes takes from its pool.
-pub spec fn footprint(plan: Schedule, length: Int) -> Int {
-  cursor_size + slices_for(plan, 0, length)
+pub spec fn footprint(schedule: Schedule, length: Int) -> Int {
+  cursor_size + slices_for(schedule, 0, length)
 }
 
 pub spec fn key_count(keys: [List<u8>?]) -> Int { keys.count(key => key is not none) }
@@ -124,7 +129,7 @@ pub spec fn with_last(lasts: [u64?], number: Int, n: u64) -> List<u64?> {
 }
 
 pub spec fn Batch.used(self) -> Int {
-  @streams.sum(bytes => footprint(@plan, bytes.size))
+  @streams.sum(bytes => footprint(@schedule, bytes.size))
     + key_overhead * key_count(@keys)
     + key_bytes(@keys)
     + last_number_size * last_count(@last_numbers)
@@ -133,18 +138,19 @@ pub spec fn Batch.used(self) -> Int {
 pub spec fn Batch.fits(self) -> Bool { @used() <= @capacity }
 
 pub spec fn Batch.needs_flush(self) -> Bool {
-  @capacity - @used() < @plan.reserve_for(@largest_record)
+  @capacity - @used() < @schedule.reserve_for(@largest_record)
 }
 
 // Whether there's room for this many steps besides the reserve.
 internal spec fn Batch.has_steps_left(self, count: Int, max_size: u8) -> Bool {
-  @used() + count * @plan.step_size(max_size) <= @capacity - @plan.reserve_for(@largest_record)
+  @used() + count * @schedule.step_size(max_size)
+    <= @capacity - @schedule.reserve_for(@largest_record)
 }
 
 pub spec fn Batch.has(self, number: Int) -> Bool { 0 <= number < @streams.size }
 
 pub spec fn Batch.opened(self) -> Batch {
-  claim result.used() == @used() + cursor_size + @plan.sizes[0]
+  claim result.used() == @used() + cursor_size + @schedule.sizes[0]
 
   Batch { ..self, streams: @streams + [[]] }
 }
@@ -159,7 +165,7 @@ pub spec fn Batch.has_key(self, key: [u8]) -> Bool { @keys.has(some(key)) }
 pub spec fn Batch.asked(self, key: [u8]) -> Batch {
   claim result.used()
     == @used()
-      + if @has_key(key) { 0 } else { key.size + key_overhead + cursor_size + @plan.sizes[0] }
+      + if @has_key(key) { 0 } else { key.size + key_overhead + cursor_size + @schedule.sizes[0] }
 
   if @has_key(key) {
     self
@@ -172,8 +178,9 @@ pub spec fn Batch.appended(self, number: Int, bytes: [u8]) -> Batch {
   require @has(number)
 
   spec length = @streams[number].size
-  claim result.used() == @used() + footprint(@plan, length + bytes.size) - footprint(@plan, length)
-  claim result.used() >= @used() by { slices_grow(@plan, 0, length, bytes.size) }
+  claim result.used()
+    == @used() + footprint(@schedule, length + bytes.size) - footprint(@schedule, length)
+  claim result.used() >= @used() by { slices_grow(@schedule, 0, length, bytes.size) }
 
   Batch { ..self, streams: @streams.with_item_at(number, @streams[number] + bytes) }
 }

@@ -19,16 +19,20 @@ pub spec data Layout {
 pub spec data Place { number: Int, i: Int }
 
 // The level and the size of a stream's slice number `i`.
-pub spec fn level_at(plan: Schedule, i: Int) -> Int { max(0, min(i, plan.sizes.size - 1)) }
-pub spec fn size_at(plan: Schedule, i: Int) -> Int { plan.sizes[level_at(plan, i)] }
+pub spec fn level_at(schedule: Schedule, i: Int) -> Int { max(0, min(i, schedule.sizes.size - 1)) }
+pub spec fn size_at(schedule: Schedule, i: Int) -> Int { schedule.sizes[level_at(schedule, i)] }
 
 // How many of a stream's bytes come before its slice number `i`.
-pub spec fn offset_at(plan: Schedule, i: Int) -> Int {
+pub spec fn offset_at(schedule: Schedule, i: Int) -> Int {
   decreases i
 
   claim result >= 0
 
-  if i <= 0 { 0 } else { offset_at(plan, i - 1) + size_at(plan, i - 1) - link_size }
+  if i <= 0 {
+    0
+  } else {
+    offset_at(schedule, i - 1) + size_at(schedule, i - 1) - link_size
+  }
 }
 
 pub spec fn link_at(memory: [u8], at: Int) -> Int {
@@ -42,7 +46,7 @@ pub spec fn link_at(memory: [u8], at: Int) -> Int {
 
 // Where a stream's first slice starts.
 pub spec fn Layout.home(self, number: Int) -> Int {
-  @batch.capacity - (number + 1) * @batch.plan.sizes[0]
+  @batch.capacity - (number + 1) * @batch.schedule.sizes[0]
 }
 
 // The bytes from `next_slice` to here are in no slice or key.
@@ -88,7 +92,7 @@ spec fn Layout.keeps_key(self, number: Int) -> Bool {
 spec fn Layout.misses(self, number: Int, i: Int, start: Int, end: Int) -> Bool {
   require @has_slice(number, i)
 
-  end <= @chains[number][i] or @chains[number][i] + size_at(@batch.plan, i) <= start
+  end <= @chains[number][i] or @chains[number][i] + size_at(@batch.schedule, i) <= start
 }
 
 // All that a search for a key has to know.
@@ -101,7 +105,7 @@ pub proof fn Layout.read_keys(self) {
 // Below the gap, a step writes only in this stream's last slice, and any new slice was in the gap.
 spec fn is_clear_of_keys(before: Layout, after: Layout, number: Int) -> Bool {
   last = before.last(number)
-  after.batch.plan == before.batch.plan
+  after.batch.schedule == before.batch.schedule
     and after.memory.size == before.memory.size
     and after.next_slice >= before.next_slice
     and (every at in 0..min(before.next_slice, before.memory.size) {
@@ -138,7 +142,7 @@ proof fn still_has_keys(before: Layout, after: Layout, written: Int) {
 pub spec fn Layout.has_chains(self) -> Bool {
   opaque
 
-  are_apart(@batch.plan, @chains)
+  are_apart(@batch.schedule, @chains)
     and (every number in 0..@chains.size {
       @chains[number].size > 0 and @chains[number][0] == @home(number)
     })
@@ -148,7 +152,7 @@ pub spec fn Layout.has_chains(self) -> Bool {
 }
 
 // No two slices overlap.
-spec fn are_apart(plan: Schedule, chains: [List<Int>]) -> Bool {
+spec fn are_apart(schedule: Schedule, chains: [List<Int>]) -> Bool {
   opaque
 
   every a in 0..chains.size {
@@ -156,8 +160,8 @@ spec fn are_apart(plan: Schedule, chains: [List<Int>]) -> Bool {
       every b in 0..chains.size {
         every j in 0..chains[b].size {
           (a == b and i == j)
-            or chains[a][i] + size_at(plan, i) <= chains[b][j]
-            or chains[b][j] + size_at(plan, j) <= chains[a][i]
+            or chains[a][i] + size_at(schedule, i) <= chains[b][j]
+            or chains[b][j] + size_at(schedule, j) <= chains[a][i]
         }
       }
     }
@@ -169,7 +173,7 @@ pub spec fn Layout.is_placed(self, number: Int, i: Int) -> Bool {
   require @has_slice(number, i)
 
   start = @chains[number][i]
-  end = start + size_at(@batch.plan, i)
+  end = start + size_at(@batch.schedule, i)
   (0 <= start and end <= @next_slice) or (@gap_end() <= start and end <= @batch.capacity)
 }
 
@@ -183,8 +187,8 @@ pub spec fn Layout.holds(self, number: Int, i: Int) -> Bool {
   if number >= @cursors.size or number >= @batch.streams.size { return false }
   bytes = @batch.streams[number]
   start = @chains[number][i]
-  end = start + size_at(@batch.plan, i)
-  offset = offset_at(@batch.plan, i)
+  end = start + size_at(@batch.schedule, i)
+  offset = offset_at(@batch.schedule, i)
   if start < 0 or end > @memory.size { return false }
   if i < @chains[number].size - 1 {
     return is_copy(@memory, start, end - link_size, bytes, offset)
@@ -195,7 +199,7 @@ pub spec fn Layout.holds(self, number: Int, i: Int) -> Bool {
   cursor - start == bytes.size - offset
     and is_copy(@memory, start, cursor, bytes, offset)
     and are_zeros(@memory, cursor, end - 1)
-    and @memory[end - 1] == level_at(@batch.plan, i) + 1
+    and @memory[end - 1] == level_at(@batch.schedule, i) + 1
 }
 
 // The memory from `start` to `end` has the bytes from `offset` on.
@@ -214,7 +218,11 @@ pub spec fn Layout.last(self, number: Int) -> Int {
 
 pub spec fn Layout.marker(self, number: Int) -> Int {
   last = @last(number)
-  if @has_slice(number, last) { @chains[number][last] + size_at(@batch.plan, last) - 1 } else { 0 }
+  if @has_slice(number, last) {
+    @chains[number][last] + size_at(@batch.schedule, last) - 1
+  } else {
+    0
+  }
 }
 
 // All that an append has to know about a stream's last slice.
@@ -226,9 +234,9 @@ pub proof fn Layout.tail(self, number: Int) {
   claim last >= 0 and @is_placed(number, last)
   claim 0 <= @chains[number][last] <= @cursors[number] <= marker < @batch.capacity
   claim are_zeros(@memory, @cursors[number], marker)
-  claim @memory[marker] == level_at(@batch.plan, last) + 1
+  claim @memory[marker] == level_at(@batch.schedule, last) + 1
   claim @batch.streams[number].size
-    == offset_at(@batch.plan, last) + @cursors[number] - @chains[number][last]
+    == offset_at(@batch.schedule, last) + @cursors[number] - @chains[number][last]
 
   // It's what holds of any slice, said of the last one.
   @slice(number, @last(number))
@@ -245,8 +253,8 @@ pub proof fn Layout.apart(self, a: Int, i: Int, b: Int, j: Int) {
   require @is_sound(), @has_slice(a, i), @has_slice(b, j)
 
   claim (a == b and i == j)
-    or @chains[a][i] + size_at(@batch.plan, i) <= @chains[b][j]
-    or @chains[b][j] + size_at(@batch.plan, j) <= @chains[a][i]
+    or @chains[a][i] + size_at(@batch.schedule, i) <= @chains[b][j]
+    or @chains[b][j] + size_at(@batch.schedule, j) <= @chains[a][i]
 }
 
 // A stream only has a second slice once it has a byte there, besides those that were moved. That's
@@ -255,7 +263,7 @@ pub spec fn Layout.is_tight(self, number: Int) -> Bool { @will_be_tight(number, 
 
 spec fn Layout.will_be_tight(self, number: Int, to_come: Int) -> Bool {
   last = @last(number)
-  last == 0 or @batch.length(number) + to_come > offset_at(@batch.plan, last) + moved_size
+  last == 0 or @batch.length(number) + to_come > offset_at(@batch.schedule, last) + moved_size
 }
 
 // The slices that an append links are the ones that the plain version charges for.
@@ -265,27 +273,29 @@ pub proof fn Layout.cost_of_append(self, number: Int, part: [u8]) {
   claim @batch.appended(number, part).used() == @batch.used() + @room_needed(number, part.size)
 
   last = @last(number)
-  in_last = @batch.length(number) - offset_at(@batch.plan, last)
+  in_last = @batch.length(number) - offset_at(@batch.schedule, last)
   @tail(number)
-  skip_slices(@batch.plan, last, in_last)
-  skip_slices(@batch.plan, last, in_last + part.size)
+  skip_slices(@batch.schedule, last, in_last)
+  skip_slices(@batch.schedule, last, in_last + part.size)
 }
 
-proof fn skip_slices(plan: Schedule, count: Int, rest: Int) {
+proof fn skip_slices(schedule: Schedule, count: Int, rest: Int) {
   require count == 0 or (count > 0 and rest > moved_size)
   decreases count
 
-  claim slices_for(plan, 0, offset_at(plan, count) + rest)
-    == offset_at(plan, count) + link_size * count + slices_for(plan, level_at(plan, count), rest)
+  claim slices_for(schedule, 0, offset_at(schedule, count) + rest)
+    == offset_at(schedule, count)
+      + link_size * count
+      + slices_for(schedule, level_at(schedule, count), rest)
 
   if count > 0 {
-    skip_slices(plan, count - 1, rest + size_at(plan, count - 1) - link_size)
+    skip_slices(schedule, count - 1, rest + size_at(schedule, count - 1) - link_size)
   }
 }
 
 // A stream's bytes, from its slice number `i` on.
 pub spec fn Layout.bytes_from(self, number: Int, i: Int) -> List<u8> {
-  offset = offset_at(@batch.plan, i)
+  offset = offset_at(@batch.schedule, i)
   if @batch.has(number) and offset <= @batch.length(number) {
     @batch.streams[number][offset..]
   } else {
@@ -298,7 +308,7 @@ pub proof fn Layout.read_slice(self, number: Int, i: Int) {
   require @is_sound(), @has_slice(number, i), @is_tight(number)
 
   spec start = @chains[number][i]
-  spec size = size_at(@batch.plan, i)
+  spec size = size_at(@batch.schedule, i)
   spec rest = @bytes_from(number, i)
   claim 0 <= start and start + size <= @batch.capacity
   claim (start <= @cursor(number) < start + size) == (i == @last(number))
@@ -332,7 +342,7 @@ pub proof fn Layout.walk_on(self, start: Int, cursor: Int, i: Int) {
   require @is_sound(), @is_in_chain(start, cursor, i)
   require every number in 0..@chains.size { @is_tight(number) }
 
-  spec end = start + size_at(@batch.plan, i)
+  spec end = start + size_at(@batch.schedule, i)
   claim 0 <= start and end <= @batch.capacity
   claim start <= cursor < end or @is_in_chain(link_at(@memory, end - link_size), cursor, i + 1)
 
@@ -345,12 +355,12 @@ pub proof fn Layout.walk_on(self, start: Int, cursor: Int, i: Int) {
 // A slice still holds its bytes after a step that leaves its memory alone.
 proof fn still_holds(before: Layout, after: Layout, number: Int, i: Int) {
   require before.has_slice(number, i), after.has_slice(number, i), before.holds(number, i)
-  require after.batch.plan == before.batch.plan, after.memory.size == before.memory.size
+  require after.batch.schedule == before.batch.schedule, after.memory.size == before.memory.size
   require before.batch.has(number), after.batch.has(number)
   require number < before.cursors.size, number < after.cursors.size
   require after.chains[number][i] == before.chains[number][i]
   require every at in 0..before.memory.size {
-    if 0 <= at - before.chains[number][i] < size_at(before.batch.plan, i) {
+    if 0 <= at - before.chains[number][i] < size_at(before.batch.schedule, i) {
       after.memory[at] == before.memory[at]
     }
   }
@@ -399,7 +409,7 @@ pub spec fn Layout.room_needed(self, number: Int, count: Int) -> Int {
   if beyond <= 0 {
     0
   } else {
-    @batch.plan.chain(level_at(@batch.plan, @last(number) + 1), beyond)
+    @batch.schedule.chain(level_at(@batch.schedule, @last(number) + 1), beyond)
   }
 }
 
@@ -419,7 +429,7 @@ pub spec fn Layout.opened(self, memory: [u8]) -> Layout {
     cursors: @cursors + [start],
   }
 
-  prove after.gap_end() == start and start + @batch.plan.sizes[0] == @gap_end()
+  prove after.gap_end() == start and start + @batch.schedule.sizes[0] == @gap_end()
   prove after.holds(@chains.size, 0) by { unfold after.holds(@chains.size, 0) }
   prove every number in 0..@chains.size {
     every i in 0..@chains[number].size { @is_placed(number, i) and after.holds(number, i) }
@@ -429,9 +439,9 @@ pub spec fn Layout.opened(self, memory: [u8]) -> Layout {
   }
 
   proof unfold @has_chains()
-  prove are_apart(@batch.plan, after.chains) by {
-    unfold are_apart(@batch.plan, @chains)
-    unfold are_apart(@batch.plan, after.chains)
+  prove are_apart(@batch.schedule, after.chains) by {
+    unfold are_apart(@batch.schedule, @chains)
+    unfold are_apart(@batch.schedule, after.chains)
   }
 
   proof unfold after.has_chains()
@@ -570,14 +580,14 @@ pub spec fn is_linked(
 // Gives a stream whose last slice is full its next slice, which has been linked in `memory`.
 pub spec fn Layout.linked(self, number: Int, memory: [u8]) -> Layout {
   require @is_sound(), @batch.has(number), @cursor(number) == @marker(number)
-  require @next_slice + size_at(@batch.plan, @last(number) + 1) <= @gap_end()
+  require @next_slice + size_at(@batch.schedule, @last(number) + 1) <= @gap_end()
   require is_linked(
     @memory,
     memory,
     @marker(number),
     @next_slice,
-    @next_slice + size_at(@batch.plan, @last(number) + 1),
-    level_at(@batch.plan, @last(number) + 1),
+    @next_slice + size_at(@batch.schedule, @last(number) + 1),
+    level_at(@batch.schedule, @last(number) + 1),
   )
 
   claim result.is_sound()
@@ -586,7 +596,7 @@ pub spec fn Layout.linked(self, number: Int, memory: [u8]) -> Layout {
   after = Layout {
     ..self,
     memory,
-    next_slice: @next_slice + size_at(@batch.plan, last + 1),
+    next_slice: @next_slice + size_at(@batch.schedule, last + 1),
     chains: @chains.with_item_at(number, @chains[number] + [@next_slice]),
     cursors: @cursors.with_item_at(number, @next_slice + moved_size),
   }
@@ -612,9 +622,9 @@ pub spec fn Layout.linked(self, number: Int, memory: [u8]) -> Layout {
   }
 
   proof unfold @has_chains()
-  prove are_apart(@batch.plan, after.chains) by {
-    unfold are_apart(@batch.plan, @chains)
-    unfold are_apart(@batch.plan, after.chains)
+  prove are_apart(@batch.schedule, after.chains) by {
+    unfold are_apart(@batch.schedule, @chains)
+    unfold are_apart(@batch.schedule, after.chains)
   }
 
   proof unfold after.has_chains()

@@ -9,7 +9,7 @@ pub proof fn permitted_record_fits(batch: Batch, steps: [Step]) {
   require batch.permits(steps)
 
   spec after = batch.with_steps(steps)
-  claim after.used() - batch.used() <= batch.plan.reserve_for(batch.largest_record)
+  claim after.used() - batch.used() <= batch.schedule.reserve_for(batch.largest_record)
   claim if not batch.needs_flush() { after.fits() }
 
   later = batch.with_steps(steps)
@@ -22,7 +22,7 @@ pub proof fn permitted_record_fits(batch: Batch, steps: [Step]) {
       .count(number => later.length(number) != batch.length(number))
     <= range_list(0, batch.streams.size).count(number => steps.any(step => step.appends_to(number)))
   reserve_covers_any_record(
-    batch.plan,
+    batch.schedule,
     batch.largest_record,
     growths_of(batch, later, later.streams.size),
   )
@@ -111,18 +111,24 @@ proof fn bound_on_last_numbers(batch: Batch, steps: [Step]) {
 }
 
 // An append and a last number take no more room than the steps that its bytes could be cut into.
-pub proof fn bound_on_append(plan: Schedule, length: Int, added: Int, steps: Int, max_size: u8) {
+pub proof fn bound_on_append(
+  schedule: Schedule,
+  length: Int,
+  added: Int,
+  steps: Int,
+  max_size: u8,
+) {
   require steps >= 0, 0 <= added <= steps * max_size
   decreases steps
 
-  claim footprint(plan, length + added) - footprint(plan, length)
-    <= steps * (plan.step_size(max_size) - last_number_size)
+  claim footprint(schedule, length + added) - footprint(schedule, length)
+    <= steps * (schedule.step_size(max_size) - last_number_size)
 
   if steps > 0 {
     first = min(added, max_size)
     record = RecordSize { streams: 1, bytes: max_size }
-    bound_covers_any_record(plan, record, [growth_of(plan, 0, length, first)], 0)
-    bound_on_append(plan, length + first, added - first, steps - 1, max_size)
+    bound_covers_any_record(schedule, record, [growth_of(schedule, 0, length, first)], 0)
+    bound_on_append(schedule, length + first, added - first, steps - 1, max_size)
   }
 }
 
@@ -132,19 +138,19 @@ spec fn growths_of(batch: Batch, later: Batch, count: Int) -> List<Growth> {
   require every number in 0..count { later.length(number) >= batch.length(number) }
   decreases count
 
-  spec plan = batch.plan
+  spec schedule = batch.schedule
   spec old_count = min(count, batch.streams.size)
   spec before = batch.streams[..old_count]
   spec after = later.streams[..count]
-  claim are_valid(plan, result)
+  claim are_valid(schedule, result)
   claim result.size
     == count
       - old_count
       + range_list(0, old_count).count(number => later.length(number) != batch.length(number))
   claim result.sum(growth => growth.count)
     <= after.sum(bytes => bytes.size) - before.sum(bytes => bytes.size)
-  claim after.sum(bytes => footprint(plan, bytes.size))
-    <= before.sum(bytes => footprint(plan, bytes.size)) + cost(plan, result)
+  claim after.sum(bytes => footprint(schedule, bytes.size))
+    <= before.sum(bytes => footprint(schedule, bytes.size)) + cost(schedule, result)
 
   if count == 0 { return [] }
   last = count - 1
@@ -155,22 +161,22 @@ spec fn growths_of(batch: Batch, later: Batch, count: Int) -> List<Growth> {
   }
 
   if added == 0 { return earlier }
-  earlier + [growth_of(batch.plan, 0, batch.length(last), added)]
+  earlier + [growth_of(batch.schedule, 0, batch.length(last), added)]
 }
 
 // What `added` more bytes need, after `length` of them in slices from `level` on.
-spec fn growth_of(plan: Schedule, level: Int, length: Int, added: Int) -> Growth {
-  require 0 <= level < plan.sizes.size, added >= 0
+spec fn growth_of(schedule: Schedule, level: Int, length: Int, added: Int) -> Growth {
+  require 0 <= level < schedule.sizes.size, added >= 0
   decreases length
 
-  claim result.is_valid(plan) and result.count <= added
-  claim slices_for(plan, level, length + added)
-    <= slices_for(plan, level, length) + plan.chain(result.level, result.count)
+  claim result.is_valid(schedule) and result.count <= added
+  claim slices_for(schedule, level, length + added)
+    <= slices_for(schedule, level, length) + schedule.chain(result.level, result.count)
 
-  size = plan.sizes[level]
-  next = min(level + 1, plan.sizes.size - 1)
+  size = schedule.sizes[level]
+  next = min(level + 1, schedule.sizes.size - 1)
   if length >= size {
-    return growth_of(plan, next, length - (size - link_size), added)
+    return growth_of(schedule, next, length - (size - link_size), added)
   }
 
   if length + added < size { return Growth { level: 0, count: 0 } }
@@ -182,93 +188,94 @@ spec fn growth_of(plan: Schedule, level: Int, length: Int, added: Int) -> Growth
 pub spec data Growth { level: Int, count: Int }
 
 // It takes a byte to get a slice of a later level.
-spec fn Growth.is_valid(self, plan: Schedule) -> Bool {
-  0 <= @level < plan.sizes.size and @count >= 0 and (@count > 0 or @level == 0)
+spec fn Growth.is_valid(self, schedule: Schedule) -> Bool {
+  0 <= @level < schedule.sizes.size and @count >= 0 and (@count > 0 or @level == 0)
 }
 
-spec fn are_valid(plan: Schedule, growths: [Growth]) -> Bool {
-  every growth in growths { growth.is_valid(plan) }
+spec fn are_valid(schedule: Schedule, growths: [Growth]) -> Bool {
+  every growth in growths { growth.is_valid(schedule) }
 }
 
 // This charges every stream for a cursor and at least one slice, whether or not it needs them.
-spec fn cost(plan: Schedule, growths: [Growth]) -> Int {
-  growths.sum(growth => cursor_size + plan.chain(growth.level, growth.count))
+spec fn cost(schedule: Schedule, growths: [Growth]) -> Int {
+  growths.sum(growth => cursor_size + schedule.chain(growth.level, growth.count))
 }
 
-pub proof fn reserve_covers_any_record(plan: Schedule, record: RecordSize, growths: [Growth]) {
+pub proof fn reserve_covers_any_record(schedule: Schedule, record: RecordSize, growths: [Growth]) {
   require growths.size <= record.streams
   require growths.sum(growth => growth.count) <= record.bytes
-  require are_valid(plan, growths)
+  require are_valid(schedule, growths)
 
-  claim cost(plan, growths) + room_for_keys(record) + room_for_last_numbers(record)
-    <= plan.reserve_for(record)
+  claim cost(schedule, growths) + room_for_keys(record) + room_for_last_numbers(record)
+    <= schedule.reserve_for(record)
 
-  prove every split in 0..plan.sizes.size {
-    cost(plan, growths) <= plan.bound_for(record, split)
+  prove every split in 0..schedule.sizes.size {
+    cost(schedule, growths) <= schedule.bound_for(record, split)
   } by {
-    bound_covers_any_record(plan, record, growths, split)
+    bound_covers_any_record(schedule, record, growths, split)
   }
 }
 
 proof fn bound_covers_any_record(
-  plan: Schedule,
+  schedule: Schedule,
   record: RecordSize,
   growths: [Growth],
   split: Int,
 ) {
   require growths.size <= record.streams
   require growths.sum(growth => growth.count) <= record.bytes
-  require are_valid(plan, growths), 0 <= split < plan.sizes.size
+  require are_valid(schedule, growths), 0 <= split < schedule.sizes.size
 
-  claim cost(plan, growths) <= plan.bound_for(record, split)
+  claim cost(schedule, growths) <= schedule.bound_for(record, split)
 
-  bound_on_record(plan, growths, split)
+  bound_on_record(schedule, growths, split)
 }
 
 // How many slices a chain fills at level `split` or above.
-spec fn filled(plan: Schedule, level: Int, count: Int, split: Int) -> Int {
-  require 0 <= level < plan.sizes.size
+spec fn filled(schedule: Schedule, level: Int, count: Int, split: Int) -> Int {
+  require 0 <= level < schedule.sizes.size
   decreases count
 
-  held = plan.sizes[level] - link_size
+  held = schedule.sizes[level] - link_size
   if count <= held { return 0 }
-  Int(level >= split) + filled(plan, min(level + 1, plan.sizes.size - 1), count - held, split)
+  Int(level >= split)
+    + filled(schedule, min(level + 1, schedule.sizes.size - 1), count - held, split)
 }
 
-spec fn all_filled(plan: Schedule, growths: [Growth], split: Int) -> Int {
-  growths.sum(growth => filled(plan, growth.level, growth.count, split))
+spec fn all_filled(schedule: Schedule, growths: [Growth], split: Int) -> Int {
+  growths.sum(growth => filled(schedule, growth.level, growth.count, split))
 }
 
-proof fn bound_on_chain(plan: Schedule, level: Int, count: Int, split: Int) {
-  require 0 <= level < plan.sizes.size, count >= 0, 0 <= split < plan.sizes.size
+proof fn bound_on_chain(schedule: Schedule, level: Int, count: Int, split: Int) {
+  require 0 <= level < schedule.sizes.size, count >= 0, 0 <= split < schedule.sizes.size
   decreases count
 
-  spec last = plan.sizes.size - 1
-  spec links = max(split - level, 0) + filled(plan, level, count, split)
-  claim filled(plan, level, count, split) * (plan.sizes[split] - link_size) <= count
-  claim plan.chain(level, count) <= plan.sizes[last] + count + link_size * links
+  spec last = schedule.sizes.size - 1
+  spec links = max(split - level, 0) + filled(schedule, level, count, split)
+  claim filled(schedule, level, count, split) * (schedule.sizes[split] - link_size) <= count
+  claim schedule.chain(level, count) <= schedule.sizes[last] + count + link_size * links
 
-  held = plan.sizes[level] - link_size
+  held = schedule.sizes[level] - link_size
   if count > held {
-    bound_on_chain(plan, min(level + 1, last), count - held, split)
+    bound_on_chain(schedule, min(level + 1, last), count - held, split)
   }
 }
 
-proof fn bound_on_record(plan: Schedule, growths: [Growth], split: Int) {
-  require are_valid(plan, growths), 0 <= split < plan.sizes.size
+proof fn bound_on_record(schedule: Schedule, growths: [Growth], split: Int) {
+  require are_valid(schedule, growths), 0 <= split < schedule.sizes.size
 
   spec bytes = growths.sum(growth => growth.count)
   spec growing = growths.count(growth => growth.count > 0)
   claim growing <= bytes
-  claim all_filled(plan, growths, split) * (plan.sizes[split] - link_size) <= bytes
-  claim cost(plan, growths)
-    <= growths.size * (cursor_size + plan.sizes[0])
-      + growing * (plan.sizes[plan.sizes.size - 1] - plan.sizes[0] + link_size * split)
+  claim all_filled(schedule, growths, split) * (schedule.sizes[split] - link_size) <= bytes
+  claim cost(schedule, growths)
+    <= growths.size * (cursor_size + schedule.sizes[0])
+      + growing * (schedule.sizes[schedule.sizes.size - 1] - schedule.sizes[0] + link_size * split)
       + bytes
-      + link_size * all_filled(plan, growths, split)
+      + link_size * all_filled(schedule, growths, split)
 
   if growths.last() is some(growth) {
-    bound_on_record(plan, growths[..growths.size - 1], split)
-    bound_on_chain(plan, growth.level, growth.count, split)
+    bound_on_record(schedule, growths[..growths.size - 1], split)
+    bound_on_chain(schedule, growth.level, growth.count, split)
   }
 }

@@ -116,7 +116,7 @@ pub unique type Pool {
   claim @layout.is_sound() and every number in 0..@cursors.size { @layout.is_tight(number) }
   claim @layout.memory == @memory and @layout.cursors == @cursors
   claim @layout.next_slice == @next_slice
-  claim @layout.batch.plan == @schedule and @layout.batch.capacity == @capacity
+  claim @layout.batch.schedule == @schedule and @layout.batch.capacity == @capacity
   claim @first_id == @origin + @layout.batch.first_serial
   claim 0 <= @layout.batch.first_serial <= max_serial - @cursors.size
   claim @used
@@ -165,12 +165,12 @@ pub fn Pool.new(capacity: Int, largest_record: RecordSize, sizes: [Int] = defaul
     fails BadCapacity | BadSchedule | RecordTooLarge uses Random {
   claim succeeds
     == (0 <= capacity <= max_capacity
-      and Schedule.new(sizes) returns plan
-      and plan.reserve_for(largest_record) <= capacity)
+      and Schedule.new(sizes) returns schedule
+      and schedule.reserve_for(largest_record) <= capacity)
   claim if succeeds { result.room() == capacity and not result.needs_flush() }
   claim if succeeds {
-    result.batch().plan.sizes == sizes
-      and result.batch() == Batch { plan: result.batch().plan, capacity, largest_record }
+    result.batch().schedule.sizes == sizes
+      and result.batch() == Batch { schedule: result.batch().schedule, capacity, largest_record }
   }
 
   claim if succeeds { clock.random_id(origin_count) returned result.origin }
@@ -179,7 +179,7 @@ pub fn Pool.new(capacity: Int, largest_record: RecordSize, sizes: [Int] = defaul
   claim if fails BadCapacity(_) { not 0 <= capacity <= max_capacity }
   claim if fails BadSchedule(_) { not schedule.is_schedule(sizes) }
   claim if fails RecordTooLarge(_) {
-    Schedule.new(sizes) returns plan and plan.reserve_for(largest_record) > capacity
+    Schedule.new(sizes) returns schedule and schedule.reserve_for(largest_record) > capacity
   }
 
   if not 0 <= capacity <= max_capacity { fail BadCapacity { capacity } }
@@ -198,7 +198,7 @@ pub fn Pool.new(capacity: Int, largest_record: RecordSize, sizes: [Int] = defaul
     lasts: LastNumbers.new(),
     origin,
     first_id: origin,
-    layout: proof_only(layout.empty(Batch { plan: checked, capacity, largest_record }, memory)),
+    layout: proof_only(layout.empty(Batch { schedule: checked, capacity, largest_record }, memory)),
     memory,
   }
 }
@@ -287,7 +287,7 @@ fn Pool.room_to_open(self, key: [u8]) -> Int {
 
 // How many of the steps that `steps_before_flush` counts a new key is worth.
 internal fn Pool.steps_to_open(self, key: [u8], max_size: u8) -> Int {
-  spec step = @batch().plan.step_size(max_size)
+  spec step = @batch().schedule.step_size(max_size)
   claim result > 0 and (result - 1) * step < @room_to_open(key) <= result * step
 
   @schedule.steps_to_cover(@room_to_open(key), max_size)
@@ -744,10 +744,10 @@ fn link_new_slice(
 
 fn marker_for(level: Level) -> u8 { u8(level + 1) }
 
-fn level_after(plan: Schedule, marker: u8) -> Level {
+fn level_after(schedule: Schedule, marker: u8) -> Level {
   proved require marker != 0
 
-  plan.next(Int(marker) - 1)
+  schedule.next(Int(marker) - 1)
 }
 
 fn Pool.first_slice(self, number: Int) -> Int {
@@ -763,7 +763,7 @@ pub fn Pool.chunks(self, stream: Stream) -> Chunks {
   require @has(stream), "the stream has been released, or is another pool's"
 
   claim result.unread() == @bytes(stream)
-  claim result.remaining() == pieces(@batch().plan, 0, @bytes(stream))
+  claim result.remaining() == pieces(@batch().schedule, 0, @bytes(stream))
 
   number = @number_of(stream)
   if (number + 1) % read_group == 0 { @prefetch_group(number + 1) }

@@ -248,7 +248,7 @@ spec fn is_queued_if_room(before: Writer, after: Writer, slots: Int) -> Bool {
 spec fn keeps_queue_if_room(before: Writer, after: Writer, key: [u8]) -> Bool {
   batch = before.batch()
   batch.asked(key).used() - batch.used()
-      > (before.limit - before.count) * batch.plan.step_size(slot_size)
+      > (before.limit - before.count) * batch.schedule.step_size(slot_size)
     or after.count == before.count
 }
 
@@ -346,8 +346,9 @@ proof fn Writer.has_room(self, stream: Stream, bytes: [u8], slots: Int) {
 
   spec after = @with_bytes(stream, bytes)
   claim after.has_steps_left(@limit - @count - slots, slot_size)
-  claim after.used() + last_number_size <= @batch().used() + slots * after.plan.step_size(slot_size)
+  claim after.used() + last_number_size
+    <= @batch().used() + slots * after.schedule.step_size(slot_size)
 
   length = @batch().length(@target.number_of(stream))
-  reserve.bound_on_append(@batch().plan, length, bytes.size, slots, slot_size)
+  reserve.bound_on_append(@batch().schedule, length, bytes.size, slots, slot_size)
 }
