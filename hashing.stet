@@ -62,8 +62,8 @@ inline fn last_words(block: [u8]) -> (u64, u64) {
 
   if block.size < 4 { return (block.load_le64_padded(), 0) }
   last = block.size - 4
-  step = (block.size >> 3) << 2
-  (pair_at(block, 0, step), pair_at(block, last, last - step))
+  stride = (block.size >> 3) << 2
+  (pair_at(block, 0, stride), pair_at(block, last, last - stride))
 }
 
 inline fn pair_at(block: [u8], high: Int, low: Int) -> u64 {

@@ -8,9 +8,8 @@
 // stream's number, and the caller can be fetching its own data while the key is compared.
 import ./batch { are_distinct, is_before, key_count, with_key }
 import ./hashing { Hasher }
-import ./layout { link_at }
 import ./schedule { max_capacity }
-import ./words { is_changed_within }
+import ./words { is_changed_within, le32_at }
 
 pub const header_size = 4
 
@@ -75,9 +74,9 @@ pub fn store(edit memory: [u8], at: Int, key: [u8]) -> u32 {
 
 inline fn key_at(memory: [u8], start: Int) -> [u8] {
   proved require header_size <= start <= memory.size
-  proved require start + link_at(memory, start - header_size) <= memory.size
+  proved require start + stored_size(memory, start) <= memory.size
 
-  claim result == memory[start..start + link_at(memory, start - header_size)]
+  claim result == memory[start..start + stored_size(memory, start)]
 
   memory[start..start + memory.load_le32(start - header_size)]
 }
@@ -94,11 +93,11 @@ pub inline fn Keys.find(self, memory: [u8], key: [u8]) -> Int? {
   proof unfold is_table(@slots, @hasher, @starts, @plain, @starts.size)
   spec home = home_of(hash, @slots.size)
   var at = home_of(hash, @slots.size)
-  for step in 0..@slots.size {
-    invariant step == @slots.size
-      or (0 <= at < @slots.size and steps_to(at, home, @slots.size) == step)
+  for distance in 0..@slots.size {
+    invariant distance == @slots.size
+      or (0 <= at < @slots.size and distance_to(at, home, @slots.size) == distance)
     invariant every other in 0..@slots.size {
-      if steps_to(other, home, @slots.size) < step and not @slots[other].is_free() {
+      if distance_to(other, home, @slots.size) < distance and not @slots[other].is_free() {
         @plain[@slots[other].number()] != some(key)
       }
     }
@@ -192,8 +191,8 @@ fn place(edit slots: [Slot], hash: u64, number: Number, start: u32) {
   claim slots.count(slot => not slot.is_free()) == (old slots).count(slot => not slot.is_free()) + 1
 
   home = home_of(hash, slots.size)
-  at = if slots[home..].find_where(slot => slot.is_free()) is some(steps) {
-    home + steps
+  at = if slots[home..].find_where(slot => slot.is_free()) is some(distance) {
+    home + distance
   } else {
     slots.find_where(slot => slot.is_free()) else never
   }
@@ -211,9 +210,16 @@ pub fn Keys.clear(edit self) {
   @plain = proof_only([])
 }
 
+// The size that's stored before the key at `start`.
+spec fn stored_size(memory: [u8], start: Int) -> Int {
+  require header_size <= start <= memory.size
+
+  le32_at(memory, start - header_size)
+}
+
 pub spec fn is_stored(memory: [u8], start: Int, key: [u8]) -> Bool {
   header_size <= start <= memory.size - key.size
-    and link_at(memory, start - header_size) == key.size
+    and stored_size(memory, start) == key.size
     and memory[start..start + key.size] == key
 }
 
@@ -261,13 +267,14 @@ spec fn is_reached(slots: [Slot], at: Int, hash: u64) -> Bool {
   if slots.size > 1 << 48 { return false }
   home = home_of(hash, slots.size)
   slots[at].tag() == tag_of(hash) and every other in 0..slots.size {
-    if steps_to(other, home, slots.size) < steps_to(at, home, slots.size) {
+    if distance_to(other, home, slots.size) < distance_to(at, home, slots.size) {
       not slots[other].is_free()
     }
   }
 }
 
-spec fn steps_to(at: Int, home: Int, slot_count: Int) -> Int {
+// How many slots a search from `home` passes before it comes to `at`.
+spec fn distance_to(at: Int, home: Int, slot_count: Int) -> Int {
   if at >= home { at - home } else { at + slot_count - home }
 }
 

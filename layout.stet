@@ -1,10 +1,10 @@
 // Where a batch's bytes are in a pool's memory, and why no write disturbs another stream. This is
-// only for proofs. A pool keeps a Layout beside its real fields, and each of its changes is one of
-// the steps here, which keep a layout sound.
+// only for proofs. A pool keeps a Layout beside its real fields, and makes each of its changes to
+// that by a function here, which keeps it sound.
 import ./batch { Batch, slices_for, with_key }
 import ./keys { are_stored, header_size, is_stored }
 import ./schedule { Schedule, link_size, max_capacity, moved_size }
-import ./words { are_zeros, is_changed_within, is_written, word_size }
+import ./words { are_zeros, is_changed_within, is_written, le32_at, word_size }
 
 pub spec data Layout {
   batch: Batch,
@@ -35,13 +35,11 @@ pub spec fn offset_at(schedule: Schedule, i: Int) -> Int {
   }
 }
 
+// Where the link at `at` leads.
 pub spec fn link_at(memory: [u8], at: Int) -> Int {
   require 0 <= at <= memory.size - link_size
 
-  Int(memory[at])
-    + 0x100 * Int(memory[at + 1])
-    + 0x1_0000 * Int(memory[at + 2])
-    + 0x100_0000 * Int(memory[at + 3])
+  le32_at(memory, at)
 }
 
 // Where a stream's first slice starts.
@@ -49,8 +47,8 @@ pub spec fn Layout.home(self, number: Int) -> Int {
   @batch.capacity - (number + 1) * @batch.schedule.sizes[0]
 }
 
-// The bytes from `next_slice` to here are in no slice or key.
-pub spec fn Layout.gap_end(self) -> Int { @home(@chains.size - 1) }
+// The free space runs from `next_slice` to here. It's in no slice or key.
+pub spec fn Layout.free_end(self) -> Int { @home(@chains.size - 1) }
 
 pub spec fn Layout.has_slice(self, number: Int, i: Int) -> Bool {
   0 <= number < @chains.size and 0 <= i < @chains[number].size
@@ -60,7 +58,7 @@ pub spec fn Layout.is_sound(self) -> Bool {
   0 <= @batch.capacity <= max_capacity
     and @memory.size == @batch.capacity + word_size - 1
     and @chains.size == @cursors.size == @batch.streams.size
-    and are_zeros(@memory, @next_slice, @gap_end())
+    and are_zeros(@memory, @next_slice, @free_end())
     and are_zeros(@memory, @batch.capacity, @memory.size)
     and @has_chains()
     and @key_starts.size == @batch.keys.size <= @chains.size
@@ -73,7 +71,7 @@ pub spec fn Layout.has_keys(self) -> Bool {
   every number in 0..@key_starts.size { @keeps_key(number) }
 }
 
-// A stream's key is on the near side of the gap, and in no slice.
+// A stream's key is on the near side of the free space, and in no slice.
 spec fn Layout.keeps_key(self, number: Int) -> Bool {
   opaque
 
@@ -102,7 +100,7 @@ pub proof fn Layout.read_keys(self) {
   claim are_stored(@memory, @key_starts, @batch.keys)
 }
 
-// Below the gap, a step writes only in this stream's last slice, and any new slice was in the gap.
+// Below the free space, a change writes only in this stream's last slice, and takes no new slice.
 spec fn is_clear_of_keys(before: Layout, after: Layout, number: Int) -> Bool {
   last = before.last(number)
   after.batch.schedule == before.batch.schedule
@@ -168,13 +166,13 @@ spec fn are_apart(schedule: Schedule, chains: [List<Int>]) -> Bool {
   }
 }
 
-// A slice is on one side of the gap or the other.
+// A slice is on one side of the free space or the other.
 pub spec fn Layout.is_placed(self, number: Int, i: Int) -> Bool {
   require @has_slice(number, i)
 
   start = @chains[number][i]
   end = start + size_at(@batch.schedule, i)
-  (0 <= start and end <= @next_slice) or (@gap_end() <= start and end <= @batch.capacity)
+  (0 <= start and end <= @next_slice) or (@free_end() <= start and end <= @batch.capacity)
 }
 
 // A slice has its share of the stream's bytes. After them, the last one has the cursor, zeros and
@@ -352,7 +350,7 @@ pub proof fn Layout.walk_on(self, start: Int, cursor: Int, i: Int) {
   if found is some(number) { @read_slice(number, i) }
 }
 
-// A slice still holds its bytes after a step that leaves its memory alone.
+// A slice still holds its bytes after a change that leaves its memory alone.
 proof fn still_holds(before: Layout, after: Layout, number: Int, i: Int) {
   require before.has_slice(number, i), after.has_slice(number, i), before.holds(number, i)
   require after.batch.schedule == before.batch.schedule, after.memory.size == before.memory.size
@@ -397,7 +395,7 @@ pub spec fn Layout.is_partway(self, before: Layout, number: Int, bytes: [u8], re
     and done >= 0
     and rest == bytes[done..]
     and @batch == before.batch.appended(number, bytes[..done])
-    and @gap_end() == before.gap_end()
+    and @free_end() == before.free_end()
     and @key_starts == before.key_starts
     and @will_be_tight(number, rest.size)
     and every other in 0..@chains.size { other == number or @is_tight(other) }
@@ -416,7 +414,7 @@ pub spec fn Layout.room_needed(self, number: Int, count: Int) -> Int {
 // Adds a stream, whose first slice has been given its marker in `memory`.
 pub spec fn Layout.opened(self, memory: [u8]) -> Layout {
   require @is_sound(), @next_slice <= @home(@chains.size)
-  require is_written(@memory, memory, @gap_end() - 1, [1])
+  require is_written(@memory, memory, @free_end() - 1, [1])
 
   claim result.is_sound()
 
@@ -429,7 +427,7 @@ pub spec fn Layout.opened(self, memory: [u8]) -> Layout {
     cursors: @cursors + [start],
   }
 
-  prove after.gap_end() == start and start + @batch.schedule.sizes[0] == @gap_end()
+  prove after.free_end() == start and start + @batch.schedule.sizes[0] == @free_end()
   prove after.holds(@chains.size, 0) by { unfold after.holds(@chains.size, 0) }
   prove every number in 0..@chains.size {
     every i in 0..@chains[number].size { @is_placed(number, i) and after.holds(number, i) }
@@ -449,12 +447,12 @@ pub spec fn Layout.opened(self, memory: [u8]) -> Layout {
   after
 }
 
-// Gives the newest stream a key, which has been stored at the near end of the gap in `memory`.
+// Gives the newest stream a key, which has been stored at the start of the free space in `memory`.
 pub spec fn Layout.keyed(self, key: [u8], key_starts: [Int], memory: [u8]) -> Layout {
   spec number = @chains.size - 1
   spec start = @next_slice + header_size
 
-  require @is_sound(), @key_starts.size <= number, start + key.size <= @gap_end()
+  require @is_sound(), @key_starts.size <= number, start + key.size <= @free_end()
   require is_stored(memory, start, key),
     is_changed_within(@memory, memory, @next_slice, start + key.size)
   require key_starts.size == number + 1,
@@ -580,7 +578,7 @@ pub spec fn is_linked(
 // Gives a stream whose last slice is full its next slice, which has been linked in `memory`.
 pub spec fn Layout.linked(self, number: Int, memory: [u8]) -> Layout {
   require @is_sound(), @batch.has(number), @cursor(number) == @marker(number)
-  require @next_slice + size_at(@batch.schedule, @last(number) + 1) <= @gap_end()
+  require @next_slice + size_at(@batch.schedule, @last(number) + 1) <= @free_end()
   require is_linked(
     @memory,
     memory,

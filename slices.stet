@@ -16,7 +16,7 @@
 // (keys.stet).
 //
 // The claims say that a pool does what a list for each stream would (batch.stet). To prove that,
-// each write to memory is followed by its step in `@layout` (layout.stet), which isn't built.
+// each write to memory is followed by its change to `@layout` (layout.stet), which isn't built.
 
 pub module
 
@@ -122,7 +122,7 @@ pub unique type Pool {
   claim @used
     == @next_slice
       + @capacity
-      - @layout.gap_end()
+      - @layout.free_end()
       + cursor_size * @cursors.size
       + (key_overhead - keys.header_size) * @keys.count
       + last_number_size * last_count(@lasts.plain)
@@ -680,7 +680,7 @@ fn Pool.append_run(edit self, number: Int, bytes: [u8]) fails Full {
     size = @schedule.sizes[level]
     prove level == level_at(@schedule, @layout.last(number) + 1)
     prove wanted.used() - @used == @schedule.chain(level, rest.size)
-    prove @next_slice + size <= @layout.gap_end()
+    prove @next_slice + size <= @layout.free_end()
     @used += size
     at = link_new_slice(edit @memory, edit @next_slice, at + count, level, size)
     @layout = proof_only(@layout.linked(number, @memory))
@@ -735,9 +735,9 @@ fn link_new_slice(
   start = next_slice
   next_slice += size
 
-  link_at = marker_at - moved_size
-  memory.store_le32(start, memory.load_le32(link_at) & 0xff_ffff)
-  memory.store_le32(link_at, u32(start))
+  link_start = marker_at - moved_size
+  memory.store_le32(start, memory.load_le32(link_start) & 0xff_ffff)
+  memory.store_le32(link_start, u32(start))
   memory[start + size - 1] = marker_for(level)
   start + moved_size
 }

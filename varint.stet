@@ -20,7 +20,7 @@ pub inline fn to_word(n: u64) -> (u64, Int) {
   // This divides by 7, rounding up, for any width to 35.
   size = ((n | 1).bit_width() * 37 + 222) >> 8
 
-  // Adding a word's upper bits to it shifts them by one, which opens a gap for a flag.
+  // Adding a word's upper bits to it shifts them by one, which makes room for a flag.
   var word = n
   word += word & ~u64(0x7f)
   word += word & ~u64(0x7fff)

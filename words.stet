@@ -24,6 +24,16 @@ pub inline fn write(edit memory: [u8], at: Int, ahead: u64, word: u64, count: In
   memory.store_le64(at, ahead | word)
 }
 
+// The little-endian number in the four bytes at `at`.
+pub spec fn le32_at(memory: [u8], at: Int) -> Int {
+  require 0 <= at <= memory.size - 4
+
+  Int(memory[at])
+    + 0x100 * Int(memory[at + 1])
+    + 0x1_0000 * Int(memory[at + 2])
+    + 0x100_0000 * Int(memory[at + 3])
+}
+
 // `after` is `before` with `part` written at `start`.
 pub spec fn is_written(before: [u8], after: [u8], start: Int, part: [u8]) -> Bool {
   after.size == before.size and every at in 0..after.size {
