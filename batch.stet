@@ -1,9 +1,8 @@
 // The plain version of a pool, with a list for each stream. Claims are stated in its terms, and
 // none of it is built.
 import leb128
-import ./schedule {
-  RecordSize, Schedule, cursor_size, key_overhead, last_number_size, link_size, moved_size,
-}
+import ./room { RecordSize, cursor_size, key_overhead, last_number_size, reserve_for, step_size }
+import ./schedule { Schedule, link_size, moved_size }
 
 pub spec type Batch {
   internal schedule: Schedule,
@@ -138,13 +137,13 @@ pub spec fn Batch.used(self) -> Int {
 pub spec fn Batch.fits(self) -> Bool { @used() <= @capacity }
 
 pub spec fn Batch.needs_flush(self) -> Bool {
-  @capacity - @used() < @schedule.reserve_for(@largest_record)
+  @capacity - @used() < reserve_for(@schedule, @largest_record)
 }
 
 // Whether there's room for this many steps besides the reserve.
 internal spec fn Batch.has_steps_left(self, count: Int, max_size: u8) -> Bool {
-  @used() + count * @schedule.step_size(max_size)
-    <= @capacity - @schedule.reserve_for(@largest_record)
+  @used() + count * step_size(@schedule, max_size)
+    <= @capacity - reserve_for(@schedule, @largest_record)
 }
 
 pub spec fn Batch.has(self, number: Int) -> Bool { 0 <= number < @streams.size }

@@ -4,7 +4,7 @@ must only panic explicitly
 
 import leb128
 import ./batch { Batch, Step }
-import ./reserve
+import ./room_proofs
 import ./slices { Found, Full, Pool, Stream, Writer }
 
 // A call names its stream by number, so that it can name one that an earlier call opens.
@@ -45,7 +45,10 @@ pub fn write_record(edit pool: Pool, calls: [Call]) fails Full {
   claim if not (old pool).needs_flush() and start.permits(steps) { succeeds }
 
   spec first = pool.batch()
-  proof if first.permits(steps_of(calls)) { reserve.permitted_record_fits(first, steps_of(calls)) }
+  proof if first.permits(steps_of(calls)) {
+    room_proofs.permitted_record_fits(first, steps_of(calls))
+  }
+
   for i, call in calls {
     invariant pool.batch() == first.with_steps(steps_of(calls)[..i])
 

@@ -7,15 +7,6 @@ pub const max_capacity = 1 << 32
 // The bytes that a link displaces, besides the marker.
 pub const moved_size = link_size - 1
 
-// Besides its slices, a stream takes one offset for its cursor.
-pub const cursor_size = 4
-
-// Besides its bytes, a key is charged this much for its size and its share of the table.
-pub const key_overhead = 16
-
-// A stream's first gap is charged this much for its last number.
-pub const last_number_size = 8
-
 // A marker is one byte that isn't zero, and it has to tell the levels apart.
 pub const max_levels = 255
 
@@ -95,86 +86,4 @@ pub spec fn Schedule.chain(self, level: Int, count: Int) -> Int {
   held = @sizes[level] - link_size
   @sizes[level]
     + if count > held { @chain(min(level + 1, @sizes.size - 1), count - held) } else { 0 }
-}
-
-// How many different streams a record opens or appends to, and how many bytes it appends in all.
-// Then how many keys it asks for, and their bytes in all. A stream that a key opens is one of the
-// record's streams, but the key's bytes aren't appended.
-pub data RecordSize { streams: Size, bytes: Size, keys: Size = 0, key_bytes: Size = 0 }
-
-// Returns enough room for a record's new keys. Each of those opens a stream, and all but one have a
-// byte, so there may be fewer than it declares.
-pub fn room_for_keys(record: RecordSize) -> Int {
-  count = min(min(record.keys, record.streams), record.key_bytes + 1)
-  if count == 0 { 0 } else { count * key_overhead + record.key_bytes }
-}
-
-// Returns enough room for a record's last numbers. A record doesn't declare which of its bytes are
-// gaps, so any stream that it has a byte for may get its first.
-pub fn room_for_last_numbers(record: RecordSize) -> Int {
-  min(record.streams, record.bytes) * last_number_size
-}
-
-// Returns enough room for a record, whatever state its streams are in.
-pub fn Schedule.reserve_for(self, record: RecordSize) -> i128 {
-  spec for_streams = result - room_for_keys(record) - room_for_last_numbers(record)
-  claim any split in 0..@sizes.size { for_streams == @bound_for(record, split) }
-  claim 0 <= for_streams <= @bound_for(record, 0)
-
-  var least = @bound_for(record, 0)
-  for split in 1..@sizes.size { least = min(least, @bound_for(record, split)) }
-  least + room_for_keys(record) + room_for_last_numbers(record)
-}
-
-// Returns a bound on the room that a record's streams take. There's one for each level.
-//
-// A stream that the record adds no bytes to takes at most a cursor and a first slice. Any other's
-// newest slice may be of the largest size, and hold just one of the record's bytes. The record
-// fills every other slice that it adds, so those cost only their bytes and their links. A stream
-// has at most one of those at each level below `split`, and the bytes limit how many more.
-pub fn Schedule.bound_for(self, record: RecordSize, split: Level) -> i128 {
-  require split < @sizes.size
-
-  if record.streams == 0 { return 0 }
-  growing = i128(min(record.streams, record.bytes))
-  links = growing * split + record.bytes / (@sizes[split] - link_size)
-  i128(record.streams) * (cursor_size + @sizes[0])
-    + growing * (@sizes[@sizes.size - 1] - @sizes[0])
-    + record.bytes
-    + link_size * links
-}
-
-// Returns how many steps are sure to fit in `room`, if each opens a stream or appends at most
-// `max_size` bytes to one, which may be its first gap.
-pub fn Schedule.steps_within(self, room: Size, max_size: u8) -> Size {
-  claim @reserve_for(RecordSize { streams: result, bytes: result * max_size }) <= room
-  claim result * @step_size(max_size) <= room
-
-  // A Writer asks this often, so it doesn't look for the least bound. The extra link is for what
-  // `bound_for` rounds off.
-  steps = room / (@room_for_step(max_size) + link_size)
-  spec held = @sizes[0] - link_size
-  prove steps * max_size / held <= steps * (Int(max_size) / held + 1)
-  steps
-}
-
-// Returns how many such steps have room for `size` bytes between them.
-pub fn Schedule.steps_to_cover(self, size: Int, max_size: u8) -> Int {
-  require size > 0
-
-  claim result > 0
-  claim (result - 1) * @step_size(max_size) < size <= result * @step_size(max_size)
-
-  size.ceil_div(@room_for_step(max_size))
-}
-
-fn Schedule.room_for_step(self, max_size: u8) -> Int {
-  Int(@bound_for(RecordSize { streams: 1, bytes: max_size }, 0)) + last_number_size
-}
-
-// Enough room for one such step.
-pub spec fn Schedule.step_size(self, max_size: u8) -> Int {
-  claim result >= cursor_size + @sizes[0]
-
-  @bound_for(RecordSize { streams: 1, bytes: max_size }, 0) + last_number_size
 }

@@ -22,14 +22,3 @@ test "a chain is just long enough for its bytes" {
   schedule = Schedule.new([5, 6, 10])
   expect [1, 2, 3, 8, 9].map(count => schedule.chain_size(1, count)) == [6, 6, 16, 16, 26]
 }
-
-test "the steps that fit in some room make a record that fits in it" (room: u32, max_size: u8) {
-  schedule = Schedule.new(each(List.filled(1, 5), [5, 6, 11], [8, 1024], [5, 1 << 32]))
-  steps = schedule.steps_within(room, max_size)
-  expect schedule.reserve_for(RecordSize { streams: steps, bytes: steps * max_size }) <= room
-}
-
-test "a step is charged a cursor, the largest slice, its bytes, their links and a last number" {
-  schedule = Schedule.new([8, 20])
-  expect [0, 44, 45, 90].map(room => schedule.steps_within(room, 5)) == [0, 0, 1, 2]
-}

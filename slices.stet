@@ -28,9 +28,10 @@ import ./batch { is_before, last_count, pieces }
 import ./keys { Keys }
 import ./lasts { LastNumbers }
 import ./layout { Layout, Place, is_linked, level_at }
-import ./schedule {
-  Level, Schedule, SliceSize, cursor_size, key_overhead, last_number_size, link_size, moved_size,
+import ./room {
+  cursor_size, key_overhead, last_number_size, reserve_for, step_size, steps_to_cover, steps_within,
 }
+import ./schedule { Level, Schedule, SliceSize, link_size, moved_size }
 import ./varint
 import ./words { are_zeros, bytes_of, has_only, low_bytes, word_size }
 import ./writer
@@ -55,7 +56,7 @@ const read_depth = 7
 const read_group = 128
 const max_prefetch = 1024
 
-pub type RecordSize = schedule.RecordSize
+pub type RecordSize = room.RecordSize
 pub type Batch = batch.Batch
 pub type Writer = writer.Writer
 
@@ -107,7 +108,7 @@ pub unique type Pool {
 }
   // A pool uses just what its streams' lengths and its schedule call for, within its capacity.
   claim @used == @layout.batch.used() and @used <= @capacity
-  claim @reserve == @schedule.reserve_for(@layout.batch.largest_record) and @reserve <= @capacity
+  claim @reserve == reserve_for(@schedule, @layout.batch.largest_record) and @reserve <= @capacity
 
   // A stream that's been released never comes back.
   claim every pub method { @origin == old @origin and @first_id >= old @first_id }
@@ -166,7 +167,7 @@ pub fn Pool.new(capacity: Int, largest_record: RecordSize, sizes: [Int] = defaul
   claim succeeds
     == (0 <= capacity <= max_capacity
       and Schedule.new(sizes) returns schedule
-      and schedule.reserve_for(largest_record) <= capacity)
+      and reserve_for(schedule, largest_record) <= capacity)
   claim if succeeds { result.room() == capacity and not result.needs_flush() }
   claim if succeeds {
     result.batch().schedule.sizes == sizes
@@ -179,12 +180,12 @@ pub fn Pool.new(capacity: Int, largest_record: RecordSize, sizes: [Int] = defaul
   claim if fails BadCapacity(_) { not 0 <= capacity <= max_capacity }
   claim if fails BadSchedule(_) { not schedule.is_schedule(sizes) }
   claim if fails RecordTooLarge(_) {
-    Schedule.new(sizes) returns schedule and schedule.reserve_for(largest_record) > capacity
+    Schedule.new(sizes) returns schedule and reserve_for(schedule, largest_record) > capacity
   }
 
   if not 0 <= capacity <= max_capacity { fail BadCapacity { capacity } }
   checked = Schedule.new(sizes)
-  needed = checked.reserve_for(largest_record)
+  needed = reserve_for(checked, largest_record)
   if needed > capacity { fail RecordTooLarge { needed, capacity } }
 
   // The padding lets a whole word be loaded at any cursor.
@@ -217,7 +218,7 @@ pub fn Pool.needs_flush(self) -> Bool {
 internal fn Pool.steps_before_flush(self, max_size: u8) -> Size {
   claim result == 0 or @batch().has_steps_left(result, max_size)
 
-  @schedule.steps_within(max(@room() - @reserve, 0), max_size)
+  steps_within(@schedule, max(@room() - @reserve, 0), max_size)
 }
 
 // Starts an empty stream.
@@ -287,10 +288,10 @@ fn Pool.room_to_open(self, key: [u8]) -> Int {
 
 // How many of the steps that `steps_before_flush` counts a new key is worth.
 internal fn Pool.steps_to_open(self, key: [u8], max_size: u8) -> Int {
-  spec step = @batch().schedule.step_size(max_size)
+  spec step = step_size(@batch().schedule, max_size)
   claim result > 0 and (result - 1) * step < @room_to_open(key) <= result * step
 
-  @schedule.steps_to_cover(@room_to_open(key), max_size)
+  steps_to_cover(@schedule, @room_to_open(key), max_size)
 }
 
 // Returns a key's stream, if the batch has that key.

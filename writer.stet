@@ -8,8 +8,8 @@
 // pool fills, the queue gets shorter, and the last appends go straight to the pool.
 import leb128
 import ./batch { Batch, Step }
-import ./reserve
-import ./schedule { last_number_size }
+import ./room { last_number_size, step_size }
+import ./room_proofs
 import ./slices { Found, Full, Pool, Stream }
 
 const slot_count = 4096
@@ -248,7 +248,7 @@ spec fn is_queued_if_room(before: Writer, after: Writer, slots: Int) -> Bool {
 spec fn keeps_queue_if_room(before: Writer, after: Writer, key: [u8]) -> Bool {
   batch = before.batch()
   batch.asked(key).used() - batch.used()
-      > (before.limit - before.count) * batch.schedule.step_size(slot_size)
+      > (before.limit - before.count) * step_size(batch.schedule, slot_size)
     or after.count == before.count
 }
 
@@ -347,8 +347,8 @@ proof fn Writer.has_room(self, stream: Stream, bytes: [u8], slots: Int) {
   spec after = @with_bytes(stream, bytes)
   claim after.has_steps_left(@limit - @count - slots, slot_size)
   claim after.used() + last_number_size
-    <= @batch().used() + slots * after.schedule.step_size(slot_size)
+    <= @batch().used() + slots * step_size(after.schedule, slot_size)
 
   length = @batch().length(@target.number_of(stream))
-  reserve.bound_on_append(@batch().schedule, length, bytes.size, slots, slot_size)
+  room_proofs.bound_on_append(@batch().schedule, length, bytes.size, slots, slot_size)
 }

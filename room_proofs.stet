@@ -1,15 +1,17 @@
-// Proves that the reserve covers any record within the limits.
+// Proves that room.stet sets enough aside: the reserve covers any record within the limits, and
+// the room for a Writer's slots covers any append that takes them.
 import ./batch { Batch, Step, footprint, key_bytes, key_count, last_count, slices_for }
-import ./schedule {
-  RecordSize, Schedule, cursor_size, last_number_size, link_size, moved_size, room_for_keys,
-  room_for_last_numbers,
+import ./room {
+  RecordSize, bound_for, cursor_size, last_number_size, reserve_for, room_for_keys,
+  room_for_last_numbers, step_size,
 }
+import ./schedule { Schedule, link_size, moved_size }
 
 pub proof fn permitted_record_fits(batch: Batch, steps: [Step]) {
   require batch.permits(steps)
 
   spec after = batch.with_steps(steps)
-  claim after.used() - batch.used() <= batch.schedule.reserve_for(batch.largest_record)
+  claim after.used() - batch.used() <= reserve_for(batch.schedule, batch.largest_record)
   claim if not batch.needs_flush() { after.fits() }
 
   later = batch.with_steps(steps)
@@ -122,7 +124,7 @@ pub proof fn bound_on_append(
   decreases steps
 
   claim footprint(schedule, length + added) - footprint(schedule, length)
-    <= steps * (schedule.step_size(max_size) - last_number_size)
+    <= steps * (step_size(schedule, max_size) - last_number_size)
 
   if steps > 0 {
     first = min(added, max_size)
@@ -207,10 +209,10 @@ pub proof fn reserve_covers_any_record(schedule: Schedule, record: RecordSize, g
   require are_valid(schedule, growths)
 
   claim cost(schedule, growths) + room_for_keys(record) + room_for_last_numbers(record)
-    <= schedule.reserve_for(record)
+    <= reserve_for(schedule, record)
 
   prove every split in 0..schedule.sizes.size {
-    cost(schedule, growths) <= schedule.bound_for(record, split)
+    cost(schedule, growths) <= bound_for(schedule, record, split)
   } by {
     bound_covers_any_record(schedule, record, growths, split)
   }
@@ -226,7 +228,7 @@ proof fn bound_covers_any_record(
   require growths.sum(growth => growth.count) <= record.bytes
   require are_valid(schedule, growths), 0 <= split < schedule.sizes.size
 
-  claim cost(schedule, growths) <= schedule.bound_for(record, split)
+  claim cost(schedule, growths) <= bound_for(schedule, record, split)
 
   bound_on_record(schedule, growths, split)
 }
