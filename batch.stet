@@ -1,7 +1,7 @@
 // The plain version of a pool, with a list for each stream. Claims are stated in its terms, and
 // none of it is built.
 import leb128
-import ./room { RecordSize, cursor_size, key_overhead, last_number_size, reserve_for, step_size }
+import ./room { RecordSize, cursor_size, key_overhead, last_number_size, reserve_for }
 import ./schedule { Schedule, link_size, moved_size }
 
 pub spec type Batch {
@@ -138,12 +138,6 @@ pub spec fn Batch.fits(self) -> Bool { @used() <= @capacity }
 
 pub spec fn Batch.needs_flush(self) -> Bool {
   @capacity - @used() < reserve_for(@schedule, @largest_record)
-}
-
-// Whether there's room for this many steps besides the reserve.
-internal spec fn Batch.has_steps_left(self, count: Int, max_size: u8) -> Bool {
-  @used() + count * step_size(@schedule, max_size)
-    <= @capacity - reserve_for(@schedule, @largest_record)
 }
 
 pub spec fn Batch.has(self, number: Int) -> Bool { 0 <= number < @streams.size }

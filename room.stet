@@ -1,5 +1,6 @@
 // The arithmetic of a pool's room: what each thing is charged, the reserve for a record, and what a
 // Writer sets aside for its queue. room_proofs.stet proves that those last two are enough.
+import leb128
 import ./schedule { Level, Schedule, link_size }
 
 // Besides its slices, a stream takes one offset for its cursor.
@@ -10,6 +11,14 @@ pub const key_overhead = 16
 
 // A stream's first gap is charged this much for its last number.
 pub const last_number_size = 8
+
+// The most bytes that a slot in a Writer's queue stands for. It's the size of the longest varint.
+pub const slot_size = leb128.max_size
+
+// Returns what a new key and its empty stream take.
+pub fn room_for_new_key(schedule: Schedule, key: [u8]) -> Int {
+  key_overhead + key.size + cursor_size + schedule.sizes[0]
+}
 
 // How many different streams a record opens or appends to, and how many bytes it appends in all.
 // Then how many keys it asks for, and their bytes in all. A stream that a key opens is one of the
@@ -58,39 +67,31 @@ pub fn bound_for(schedule: Schedule, record: RecordSize, split: Level) -> i128 {
     + link_size * links
 }
 
-// Returns how many steps are sure to fit in `room`, if each opens a stream or appends at most
-// `max_size` bytes to one, which may be its first gap.
-pub fn steps_within(schedule: Schedule, room: Size, max_size: u8) -> Size {
-  claim reserve_for(schedule, RecordSize { streams: result, bytes: result * max_size }) <= room
-  claim result * step_size(schedule, max_size) <= room
+// Returns how many of a Writer's slots are sure to fit in `room`.
+pub fn slots_within(schedule: Schedule, room: Size) -> Size {
+  claim result * slot_charge(schedule) <= room
 
-  // A Writer asks this often, so it doesn't look for the least bound. The extra link is for what
-  // `bound_for` rounds off.
-  steps = room / (room_for_step(schedule, max_size) + link_size)
-  spec held = schedule.sizes[0] - link_size
-  prove steps * max_size / held <= steps * (Int(max_size) / held + 1)
-  steps
+  room / room_for_slot(schedule)
 }
 
-// Returns how many such steps have room for `size` bytes between them.
-pub fn steps_to_cover(schedule: Schedule, size: Int, max_size: u8) -> Int {
-  require size > 0
+// Returns the fewest slots that have room for a new key between them.
+pub fn slots_for_new_key(schedule: Schedule, key: [u8]) -> Int {
+  spec charge = slot_charge(schedule)
+  claim result > 0 and (result - 1) * charge < room_for_new_key(schedule, key) <= result * charge
 
-  claim result > 0
-  claim (result - 1) * step_size(schedule, max_size)
-    < size
-    <= result * step_size(schedule, max_size)
-
-  size.ceil_div(room_for_step(schedule, max_size))
+  room_for_new_key(schedule, key).ceil_div(room_for_slot(schedule))
 }
 
-fn room_for_step(schedule: Schedule, max_size: u8) -> Int {
-  Int(bound_for(schedule, RecordSize { streams: 1, bytes: max_size }, 0)) + last_number_size
+// Returns enough room for one slot, which opens a stream or appends at most `slot_size` bytes to
+// one, and may be its first gap. A Writer asks this often, so it doesn't look for the least bound.
+fn room_for_slot(schedule: Schedule) -> Int {
+  Int(bound_for(schedule, RecordSize { streams: 1, bytes: slot_size }, 0)) + last_number_size
 }
 
-// Enough room for one such step.
-pub spec fn step_size(schedule: Schedule, max_size: u8) -> Int {
+// What the claims take a slot's room to be. It's apart from `room_for_slot`, so that a slip in one
+// doesn't change the other.
+pub spec fn slot_charge(schedule: Schedule) -> Int {
   claim result >= cursor_size + schedule.sizes[0]
 
-  bound_for(schedule, RecordSize { streams: 1, bytes: max_size }, 0) + last_number_size
+  bound_for(schedule, RecordSize { streams: 1, bytes: slot_size }, 0) + last_number_size
 }

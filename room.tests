@@ -1,10 +1,10 @@
-test "the steps that fit in some room make a record that fits in it" (room: u32, max_size: u8) {
-  schedule = Schedule.new(each(List.filled(1, 5), [5, 6, 11], [8, 1024], [5, 1 << 32]))
-  steps = steps_within(schedule, room, max_size)
-  expect reserve_for(schedule, RecordSize { streams: steps, bytes: steps * max_size }) <= room
+test "the slots that fit in some room each have enough for a record of their own" (room: u32) {
+  schedule = Schedule.new(each(List.filled(1, 5), [8], [5, 6, 11], [8, 1024], [5, 1 << 32]))
+  needed = reserve_for(schedule, RecordSize { streams: 1, bytes: slot_size })
+  expect slots_within(schedule, room) * needed <= room
 }
 
-test "a step is charged a cursor, the largest slice, its bytes, their links and a last number" {
+test "a slot is charged a cursor, the largest slice, its bytes, their links and a last number" {
   schedule = Schedule.new([8, 20])
-  expect [0, 44, 45, 90].map(room => steps_within(schedule, room, 5)) == [0, 0, 1, 2]
+  expect [0, 49, 50, 100].map(room => slots_within(schedule, room)) == [0, 0, 1, 2]
 }

@@ -3,7 +3,7 @@
 import ./batch { Batch, Step, footprint, key_bytes, key_count, last_count, slices_for }
 import ./room {
   RecordSize, bound_for, cursor_size, last_number_size, reserve_for, room_for_keys,
-  room_for_last_numbers, step_size,
+  room_for_last_numbers, slot_charge, slot_size,
 }
 import ./schedule { Schedule, link_size, moved_size }
 
@@ -112,25 +112,19 @@ proof fn bound_on_last_numbers(batch: Batch, steps: [Step]) {
     <= range_list(0, batch.streams.size).count(number => steps.any(step => step.appends_to(number)))
 }
 
-// An append and a last number take no more room than the steps that its bytes could be cut into.
-pub proof fn bound_on_append(
-  schedule: Schedule,
-  length: Int,
-  added: Int,
-  steps: Int,
-  max_size: u8,
-) {
-  require steps >= 0, 0 <= added <= steps * max_size
-  decreases steps
+// An append and a last number take no more room than the slots that its bytes could be cut into.
+pub proof fn bound_on_append(schedule: Schedule, length: Int, added: Int, slots: Int) {
+  require slots >= 0, 0 <= added <= slots * slot_size
+  decreases slots
 
   claim footprint(schedule, length + added) - footprint(schedule, length)
-    <= steps * (step_size(schedule, max_size) - last_number_size)
+    <= slots * (slot_charge(schedule) - last_number_size)
 
-  if steps > 0 {
-    first = min(added, max_size)
-    record = RecordSize { streams: 1, bytes: max_size }
+  if slots > 0 {
+    first = min(added, slot_size)
+    record = RecordSize { streams: 1, bytes: slot_size }
     bound_covers_any_record(schedule, record, [growth_of(schedule, 0, length, first)], 0)
-    bound_on_append(schedule, length + first, added - first, steps - 1, max_size)
+    bound_on_append(schedule, length + first, added - first, slots - 1)
   }
 }
 

@@ -28,9 +28,7 @@ import ./batch { is_before, last_count, pieces }
 import ./keys { Keys }
 import ./lasts { LastNumbers }
 import ./layout { Layout, Place, is_linked, level_at }
-import ./room {
-  cursor_size, key_overhead, last_number_size, reserve_for, step_size, steps_to_cover, steps_within,
-}
+import ./room { cursor_size, key_overhead, last_number_size, reserve_for, room_for_new_key }
 import ./schedule { Level, Schedule, SliceSize, link_size, moved_size }
 import ./varint
 import ./words { are_zeros, bytes_of, has_only, low_bytes, word_size }
@@ -93,7 +91,7 @@ pub data Found { stream: Stream, is_new: Bool }
 
 // It's unique so that gigabytes are never copied by accident.
 pub unique type Pool {
-  schedule: Schedule,
+  internal readonly schedule: Schedule,
   pub readonly capacity: Size,
   pub readonly reserve: Size,  // Enough room for the largest record.
   memory: List<u8>,
@@ -214,13 +212,6 @@ pub fn Pool.needs_flush(self) -> Bool {
   @room() < @reserve
 }
 
-// How many opens, and appends of up to `max_size` bytes, are sure to bring no request for a flush.
-internal fn Pool.steps_before_flush(self, max_size: u8) -> Size {
-  claim result == 0 or @batch().has_steps_left(result, max_size)
-
-  steps_within(@schedule, max(@room() - @reserve, 0), max_size)
-}
-
 // Starts an empty stream.
 pub fn Pool.open(edit self) -> Stream fails Full {
   spec wanted = (old self).batch().opened()
@@ -269,7 +260,7 @@ internal fn Pool.open_with_key(edit self, key: [u8]) -> Stream fails Full {
 
   claim if fails { identical(self, old self) }
 
-  if @room_to_open(key) > @room() { fail Full {} }
+  if room_for_new_key(@schedule, key) > @room() { fail Full {} }
 
   stream = @open() catch _ { never }
   proof @layout.read_keys()
@@ -279,19 +270,6 @@ internal fn Pool.open_with_key(edit self, key: [u8]) -> Stream fails Full {
   @used += key_overhead + key.size
   @layout = proof_only(@layout.keyed(key, @keys.starts, @memory))
   stream
-}
-
-// What a new key and its empty stream take.
-fn Pool.room_to_open(self, key: [u8]) -> Int {
-  key_overhead + key.size + cursor_size + @schedule.sizes[0]
-}
-
-// How many of the steps that `steps_before_flush` counts a new key is worth.
-internal fn Pool.steps_to_open(self, key: [u8], max_size: u8) -> Int {
-  spec step = step_size(@batch().schedule, max_size)
-  claim result > 0 and (result - 1) * step < @room_to_open(key) <= result * step
-
-  steps_to_cover(@schedule, @room_to_open(key), max_size)
 }
 
 // Returns a key's stream, if the batch has that key.

@@ -8,14 +8,13 @@
 // pool fills, the queue gets shorter, and the last appends go straight to the pool.
 import leb128
 import ./batch { Batch, Step }
-import ./room { last_number_size, step_size }
+import ./room {
+  last_number_size, reserve_for, slot_charge, slot_size, slots_for_new_key, slots_within,
+}
 import ./room_proofs
 import ./slices { Found, Full, Pool, Stream }
 
 const slot_count = 4096
-
-// The most bytes that a slot stands for, which is the size of the longest varint.
-const slot_size = leb128.max_size
 
 // A stream's bytes are prefetched this many appends ahead.
 const lead = 64
@@ -40,8 +39,8 @@ pub unique type Writer {
   claim @batch().streams.size == @target.stream_count() and @batch().keys == @target.batch().keys
   claim @batch().last_numbers == @target.batch().last_numbers
 
-  // There's room for what's queued, and for a step in each free slot, without a flush.
-  claim @limit == 0 or @batch().has_steps_left(@limit - @count, slot_size)
+  // There's room for what's queued, and for whatever takes each free slot, without a flush.
+  claim @limit == 0 or has_room_for_slots(@batch(), @limit - @count)
 
   // It keeps its pool's streams, unless it lends that pool to a caller who replaces it.
   claim every pub method except [pool] { @target.origin == (old @target).origin }
@@ -141,7 +140,7 @@ fn Writer.open_with_key(edit self, key: [u8]) -> Stream fails Full {
   claim keeps_queue_if_room(old self, self, key)
   claim @target.origin == (old @target).origin
 
-  slots = @target.steps_to_open(key, slot_size)
+  slots = slots_for_new_key(@target.schedule, key)
   if slots > @limit - @count { return @directly((edit pool) => pool.open_with_key(key)) }
 
   proof @target.batch().open_first(:ask(key), steps_of(@appends[..@count], @runs))
@@ -238,6 +237,12 @@ pub inline fn Writer.append(edit self, stream: Stream, bytes: [u8]) fails Full {
   @push(stream, :run(u16(start), u16(bytes.size)))
 }
 
+// Whether there's room for this many slots besides the reserve.
+spec fn has_room_for_slots(batch: Batch, slots: Int) -> Bool {
+  batch.used() + slots * slot_charge(batch.schedule)
+    <= batch.capacity - reserve_for(batch.schedule, batch.largest_record)
+}
+
 // If the queue has the slots for an append, that joins it, and the pool isn't touched.
 spec fn is_queued_if_room(before: Writer, after: Writer, slots: Int) -> Bool {
   slots > before.limit - before.count
@@ -248,7 +253,7 @@ spec fn is_queued_if_room(before: Writer, after: Writer, slots: Int) -> Bool {
 spec fn keeps_queue_if_room(before: Writer, after: Writer, key: [u8]) -> Bool {
   batch = before.batch()
   batch.asked(key).used() - batch.used()
-      > (before.limit - before.count) * step_size(batch.schedule, slot_size)
+      > (before.limit - before.count) * slot_charge(batch.schedule)
     or after.count == before.count
 }
 
@@ -257,7 +262,7 @@ inline fn Writer.push(edit self, stream: Stream, payload: Payload) {
 
   spec bytes = payload.bytes(old @runs)
   proved require payload.is_above(@limit)
-  proved require @with_bytes(stream, bytes).has_steps_left(@limit - @count - 1, slot_size)
+  proved require has_room_for_slots(@with_bytes(stream, bytes), @limit - @count - 1)
 
   claim @batch() == (old self).with_bytes(stream, bytes) and @batch().fits()
 
@@ -269,7 +274,8 @@ inline fn Writer.push(edit self, stream: Stream, payload: Payload) {
 fn Writer.directly<T>(edit self, call: fn(edit Pool) -> T fails Full) -> T fails Full {
   @drain()
   answer = call(edit @target)
-  @limit = min(@target.steps_before_flush(slot_size), slot_count)
+  spare = max(@target.room() - @target.reserve, 0)
+  @limit = min(slots_within(@target.schedule, spare), slot_count)
   answer
 }
 
@@ -339,16 +345,15 @@ spec fn steps_of(appends: [Append], runs: [u8]) -> List<Step> {
   appends.map(append => Step.append(append.number, append.payload.bytes(runs)))
 }
 
-// An append that takes this many slots leaves room for the steps in the others, even if it brings
+// An append that takes this many slots leaves room for the others, even if it brings
 // a new last number.
 proof fn Writer.has_room(self, stream: Stream, bytes: [u8], slots: Int) {
   require @has(stream), 0 < slots <= @limit - @count, bytes.size <= slots * slot_size
 
   spec after = @with_bytes(stream, bytes)
-  claim after.has_steps_left(@limit - @count - slots, slot_size)
-  claim after.used() + last_number_size
-    <= @batch().used() + slots * step_size(after.schedule, slot_size)
+  claim has_room_for_slots(after, @limit - @count - slots)
+  claim after.used() + last_number_size <= @batch().used() + slots * slot_charge(after.schedule)
 
   length = @batch().length(@target.number_of(stream))
-  room_proofs.bound_on_append(@batch().schedule, length, bytes.size, slots, slot_size)
+  room_proofs.bound_on_append(@batch().schedule, length, bytes.size, slots)
 }
