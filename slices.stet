@@ -17,10 +17,15 @@
 //
 // The claims say that a pool does what a list for each stream would (batch.stet). To prove that,
 // each write to memory is followed by its change to `@layout` (layout.stet), which isn't built.
+//
+// This file has a pool's public calls. Its parts write and link slices (appending.stet), follow
+// them to read a stream (chunks.stet), and prefetch for both (prefetching.stet).
 
 pub module
 
 must only panic explicitly
+
+part appending, chunks, prefetching
 
 import clock
 import leb128
@@ -37,8 +42,6 @@ import ./writer
 pub const default_schedule: [Int; _] = [8, 16, 32, 64, 128, 256, 512, 1024]
 pub const max_capacity = schedule.max_capacity
 
-const line_size = 64
-
 // At a billion opens a second, a pool would take two years to get here.
 const max_serial = 1 << 56
 
@@ -48,11 +51,6 @@ const origin_count = 1 << 62
 
 type Origin = Int where 0 <= it < origin_count
 type Id = Int where 0 <= it < origin_count + max_serial
-
-// Reading prefetches this many links of this many streams at a time, and this much of each slice.
-const read_depth = 7
-const read_group = 128
-const max_prefetch = 1024
 
 pub type RecordSize = room.RecordSize
 pub type Batch = batch.Batch
@@ -371,17 +369,6 @@ pub inline fn Pool.prefetch(self, stream: Stream) {
   @prefetch_tail(@number_of(stream))
 }
 
-internal inline fn Pool.prefetch_cursor(self, number: Int) { @cursors.prefetch(number) }
-
-// Prefetches the word at a stream's cursor, which may lie across two cache lines.
-internal inline fn Pool.prefetch_tail(self, number: Int) {
-  require 0 <= number < @cursors.size
-
-  at = Int(@cursors[number])
-  @memory.prefetch(at)
-  @memory.prefetch(at + word_size - 1)
-}
-
 pub inline fn Pool.append_byte(edit self, stream: Stream, byte: u8) fails Full {
   require @has(stream), "the stream has been released, or is another pool's"
 
@@ -450,293 +437,6 @@ pub inline fn Pool.append_gap(edit self, stream: Stream, n: u64) fails Full {
   @set_last_number(number, n)
 }
 
-// The varint and the last number have to fit together, so that's tested before either goes in.
-fn Pool.put_first_gap(edit self, number: Int, n: u64) fails Full {
-  proved require @batch().has(number) and @batch().last_of(number) is none
-
-  spec wanted = (old self).batch().with_gap(number, n)
-  claim fails == not wanted.fits()
-  claim if succeeds { @batch() == wanted }
-  claim if fails { identical(self, old self) }
-
-  (bytes, size) = varint.to_bytes(n)
-  proof @layout.cost_of_append(number, bytes[..size])
-  if @room_to_append(number, size) > @room() - last_number_size { fail Full {} }
-
-  @append_run(number, bytes[..size])
-  @set_last_number(number, n)
-}
-
-// The part of a gap that isn't its varint. The caller has made sure that it fits.
-internal inline fn Pool.set_last_number(edit self, number: Int, n: u64) {
-  proved require @batch().has(number) and @batch().with_last_number(number, n).fits()
-
-  claim @batch() == (old self).batch().with_last_number(number, n)
-  claim @origin == old @origin and @first_id == old @first_id
-
-  if @lasts.get(number) is none {
-    @lasts.add(number, n)
-    @used += last_number_size
-  } else {
-    @lasts.replace(number, n)
-  }
-
-  @layout = proof_only(@layout.with_last_number(number, n))
-}
-
-// The total size of the new slices that a stream needs for `count` more bytes.
-fn Pool.room_to_append(self, number: Int, count: Size) -> Int {
-  proved require @batch().has(number)
-
-  claim result == @layout.room_needed(number, count)
-
-  proof @layout.tail(number)
-  at = Int(@cursors[number])
-  free = count_zeros(@memory, at, count)
-  if free == count { return 0 }
-  @schedule.chain_size(level_after(@schedule, @memory[at + free]), count - free)
-}
-
-// What an append does: all of its bytes go in if they fit, and otherwise nothing changes.
-spec fn is_append(
-  before: Pool,
-  after: Pool,
-  number: Int,
-  bytes: [u8],
-  has_succeeded: Bool,
-) -> Bool {
-  require before.batch().has(number)
-
-  wanted = before.batch().appended(number, bytes)
-  has_succeeded == wanted.fits()
-    and if has_succeeded { after.batch() == wanted } else { identical(after, before) }
-}
-
-// These three are the appends, for a stream that's named by its number.
-internal inline fn Pool.put_byte(edit self, number: Int, byte: u8) fails Full {
-  require 0 <= number < @cursors.size
-
-  claim is_append(old self, self, number, [byte], succeeds)
-
-  proof @layout.tail(number)
-  proof @layout.cost_of_append(number, [byte])
-  var at = Int(@cursors[number])
-  if @memory[at] != 0 {
-    level = level_after(@schedule, @memory[at])
-    size = @schedule.sizes[level]
-    if size > @room() { fail Full {} }
-    @used += size
-    at = link_new_slice(edit @memory, edit @next_slice, at, level, size)
-    @layout = proof_only(@layout.linked(number, @memory))
-  }
-
-  @memory[at] = byte
-  @cursors[number] = u32(at + 1)
-  @layout = proof_only(@layout.written(number, [byte], @memory))
-}
-
-internal inline fn Pool.put_bytes(edit self, number: Int, bytes: [u8]) fails Full {
-  require 0 <= number < @cursors.size
-
-  claim is_append(old self, self, number, bytes, succeeds)
-
-  if bytes.size > word_size { return @append_run(number, bytes) }
-  @append_word(number, bytes.load_le64_padded(), bytes.size)
-}
-
-internal inline fn Pool.put_varint(edit self, number: Int, n: u64) fails Full {
-  require 0 <= number < @cursors.size
-
-  claim is_append(old self, self, number, leb128.encoding(n), succeeds)
-
-  if n >= varint.word_limit { return @append_varint_as_run(number, n) }
-  (word, size) = varint.to_word(n)
-  @append_word(number, word, size)
-}
-
-fn Pool.append_varint_as_run(edit self, number: Int, n: u64) fails Full {
-  proved require @batch().has(number)
-
-  claim is_append(old self, self, number, leb128.encoding(n), succeeds)
-
-  (bytes, size) = varint.to_bytes(n)
-  @append_run(number, bytes[..size])
-}
-
-// Appends the low `count` bytes of a word whose other bytes are zero. One load tests them all for
-// the marker, and one store writes them.
-inline fn Pool.append_word(edit self, number: Int, word: u64, count: Int) fails Full {
-  proved require @batch().has(number)
-  proved require has_only(word, count)
-
-  claim is_append(old self, self, number, bytes_of(word, count), succeeds)
-
-  proof @layout.tail(number)
-  proof @layout.cost_of_append(number, bytes_of(word, count))
-  at = Int(@cursors[number])
-  ahead = @memory.load_le64(at)
-  proof words.masked(ahead, count)
-  if (ahead & low_bytes[count]) != 0 { return @append_split_word(number, word, count) }
-
-  words.write(edit @memory, at, ahead, word, count)
-  @cursors[number] = u32(at + count)
-  @layout = proof_only(@layout.written(number, bytes_of(word, count), @memory))
-}
-
-// Appends a word that meets its slice's marker, with a store on each side of the link.
-fn Pool.append_split_word(edit self, number: Int, word: u64, count: Int) fails Full {
-  proved require @batch().has(number)
-  proved require has_only(word, count)
-  proved require @cursors[number] + count > @layout.marker(number)
-
-  claim is_append(old self, self, number, bytes_of(word, count), succeeds)
-
-  spec bytes = bytes_of(word, count)
-  spec before = @batch()
-  proof @layout.tail(number)
-  proof @layout.cost_of_append(number, bytes)
-  at = Int(@cursors[number])
-  ahead = @memory.load_le64(at)
-  free = ahead.trailing_zeros() / 8
-  proof words.first_byte(ahead)
-  prove at + free == @layout.marker(number)
-  level = level_after(@schedule, @memory[at + free])
-  size = @schedule.sizes[level]
-  if size < link_size + word_size { return @append_run(number, word.le_bytes()[..count]) }
-  if size > @room() { fail Full {} }
-  @used += size
-
-  proof words.split(word, count, free)
-  words.write(edit @memory, at, ahead, word & low_bytes[free], free)
-  @layout = proof_only(@layout.written(number, bytes[..free], @memory))
-
-  rest_at = link_new_slice(edit @memory, edit @next_slice, at + free, level, size)
-  @layout = proof_only(@layout.linked(number, @memory))
-
-  proof @layout.tail(number)
-  words.write(edit @memory, rest_at, 0, word >> (8 * free), count - free)
-  @cursors[number] = u32(rest_at + count - free)
-  @layout = proof_only(@layout.written(number, bytes[free..], @memory))
-  proof before.appends_join(number, bytes, free, count)
-}
-
-fn Pool.append_run(edit self, number: Int, bytes: [u8]) fails Full {
-  proved require @batch().has(number)
-
-  claim if fails { identical(self, old self) }
-  claim is_append(old self, self, number, bytes, succeeds)
-
-  proof @layout.tail(number)
-  proof @layout.cost_of_append(number, bytes)
-  var at = Int(@cursors[number])
-  var count = count_zeros(@memory, at, bytes.size)
-  if count < bytes.size {
-    level = level_after(@schedule, @memory[at + count])
-    if @schedule.chain_size(level, bytes.size - count) > @room() { fail Full {} }
-  }
-
-  spec wanted = @batch().appended(number, bytes)
-  spec before = @layout
-  var rest = bytes
-  while count < rest.size {
-    invariant @layout.is_partway(before, number, bytes, rest)
-    invariant @layout.memory == @memory and @layout.next_slice == @next_slice
-    invariant @layout.cursors == before.cursors.with_item_at(number, at)
-    invariant 0 <= count and min(count, rest.size) == min(@layout.marker(number) - at, rest.size)
-    invariant @used - @next_slice == old @used - old @next_slice
-    invariant @used + @layout.room_needed(number, rest.size) == wanted.used() <= @capacity
-    decreases 2 * rest.size + Int(count == 0)
-
-    spec done = bytes.size - rest.size
-    proof @layout.tail(number)
-    @memory[at..at + count].copy_from(rest[..count])
-    @layout = proof_only(@layout.written(number, rest[..count], @memory))
-    proof before.batch.appends_join(number, bytes, done, done + count)
-    rest = rest[count..]
-
-    proof @layout.tail(number)
-    level = level_after(@schedule, @memory[at + count])
-    size = @schedule.sizes[level]
-    prove level == level_at(@schedule, @layout.last(number) + 1)
-    prove wanted.used() - @used == @schedule.chain(level, rest.size)
-    prove @next_slice + size <= @layout.free_end()
-    @used += size
-    at = link_new_slice(edit @memory, edit @next_slice, at + count, level, size)
-    @layout = proof_only(@layout.linked(number, @memory))
-    count = @next_slice - 1 - at
-  }
-
-  proof @layout.tail(number)
-  @memory[at..at + rest.size].copy_from(rest)
-  @cursors[number] = u32(at + rest.size)
-  @layout = proof_only(@layout.written(number, rest, @memory))
-  proof before.batch.appends_join(number, bytes, bytes.size - rest.size, bytes.size)
-}
-
-// Counts the zeros from `start` on, but no more than `limit`.
-fn count_zeros(memory: [u8], start: Int, limit: Int) -> Int {
-  proved require limit >= 0 and start >= 0
-  proved require any at in start..=memory.size - word_size { memory[at] != 0 }
-
-  claim 0 <= result <= limit and are_zeros(memory, start, start + result)
-  claim result == limit or (start + result < memory.size and memory[start + result] != 0)
-
-  for offset in 0..limit by word_size {
-    invariant are_zeros(memory, start, start + offset)
-
-    word = memory.load_le64(start + offset)
-    proof loaded_word_has_bytes(memory, start + offset)
-    proof words.first_byte(word)
-    if word != 0 { return min(offset + word.trailing_zeros() / 8, limit) }
-  }
-
-  limit
-}
-
-// Turns a full slice's marker into a link to a new slice, and returns where the stream's next byte
-// goes. The caller has counted that slice as used.
-fn link_new_slice(
-  edit memory: [u8],
-  edit next_slice: Size,
-  marker_at: Int,
-  level: Level,
-  size: SliceSize,
-) -> Int {
-  spec first = old next_slice
-  proved require moved_size <= marker_at < memory.size
-  proved require first + size <= min(memory.size, max_capacity)
-  proved require marker_at < first or first + size <= marker_at - moved_size
-  proved require memory[first + moved_size] == 0
-
-  claim next_slice == first + size and result == first + moved_size
-  claim is_linked(old memory, memory, marker_at, first, first + size, level)
-
-  start = next_slice
-  next_slice += size
-
-  link_start = marker_at - moved_size
-  memory.store_le32(start, memory.load_le32(link_start) & 0xff_ffff)
-  memory.store_le32(link_start, u32(start))
-  memory[start + size - 1] = marker_for(level)
-  start + moved_size
-}
-
-fn marker_for(level: Level) -> u8 { u8(level + 1) }
-
-fn level_after(schedule: Schedule, marker: u8) -> Level {
-  proved require marker != 0
-
-  schedule.next(Int(marker) - 1)
-}
-
-fn Pool.first_slice(self, number: Int) -> Int {
-  proved require 0 <= number <= @cursors.size
-
-  claim result == @layout.home(number)
-
-  @capacity - (number + 1) * @schedule.sizes[0]
-}
-
 // Yields a stream's bytes in order, a slice at a time, without copying them. No chunk is empty.
 pub fn Pool.chunks(self, stream: Stream) -> Chunks {
   require @has(stream), "the stream has been released, or is another pool's"
@@ -754,56 +454,6 @@ pub fn Pool.chunks(self, stream: Stream) -> Chunks {
     cursor: @cursors[number],
     place: proof_only(Place { number, i: 0 }),
   }
-}
-
-// Prefetches the early slices of a group of streams, for a caller who is reading them in turn. Each
-// link in a chain is a wait for memory, and following many chains side by side overlaps the waits.
-fn Pool.prefetch_group(self, first: Size) {
-  require first <= @cursors.size
-
-  cursors = @cursors[first..].first_items(read_group)
-  var walks = [Walk {}; read_group], count = cursors.size, level: Level = 0
-  for i, cursor in cursors {
-    walks[i] = Walk { start: u32(@first_slice(first + i)), cursor }
-  }
-
-  for depth in 0..read_depth {
-    invariant 0 <= count <= read_group and level == level_at(@schedule, depth)
-    invariant every i in 0..count { @layout.is_in_chain(walks[i].start, walks[i].cursor, depth) }
-
-    size = @schedule.sizes[level]
-    level = @schedule.next(level)
-
-    // Streams end at random, so the ones that go on are picked out without a branch.
-    var kept = 0
-    for i in 0..count {
-      invariant 0 <= kept <= i
-
-      // The walks that are kept have moved on by a slice, and those that are left haven't.
-      invariant every k in 0..kept {
-        @layout.is_in_chain(walks[k].start, walks[k].cursor, depth + 1)
-      }
-
-      invariant every k in i..count { @layout.is_in_chain(walks[k].start, walks[k].cursor, depth) }
-
-      Walk { start, cursor } = walks[i]
-      proof @layout.walk_on(start, cursor, depth)
-      walks[kept] = Walk { start: @memory.load_le32(start + size - link_size), cursor }
-      kept += Int((cursor < start) | (cursor >= start + size))
-    }
-
-    count = kept
-    for walk in walks[..count] { @prefetch_slice(walk.start, level) }
-  }
-}
-
-// A place in a stream's chain of slices.
-data Walk { start: u32 = 0, cursor: u32 = 0 }
-
-inline fn Pool.prefetch_slice(self, start: Int, level: Level) {
-  size = @schedule.sizes[level]
-  @memory.prefetch(start + size - 1)
-  for offset in 0..min(size, max_prefetch) by line_size { @memory.prefetch(start + offset) }
 }
 
 // Returns a copy of a stream's bytes.
@@ -824,51 +474,11 @@ pub fn Pool.read(self, stream: Stream) -> List<u8> {
   bytes
 }
 
-pub type Chunks {
-  pool: read Pool,
-  start: Int,  // Of the next slice. It's the cursor once they've all been read.
-  level: Level,
-  cursor: Int,
-  place: ProofOnly<Place>,
-}
-  claim @pool.layout.has_slice(@place.number, @place.i)
-    and @cursor == @pool.layout.cursor(@place.number)
-  claim @level == level_at(@pool.schedule, @place.i)
-  claim @start == @cursor or @start == @pool.layout.chains[@place.number][@place.i]
+// Where a stream's first slice starts.
+fn Pool.first_slice(self, number: Int) -> Int {
+  proved require 0 <= number <= @cursors.size
 
-// The bytes that are still to come, and the chunks that they'll come in.
-pub spec fn Chunks.unread(self) -> List<u8> {
-  if @start == @cursor { [] } else { @pool.layout.bytes_from(@place.number, @place.i) }
-}
+  claim result == @layout.home(number)
 
-pub spec fn Chunks.remaining(self) -> List<List<u8>> { pieces(@pool.schedule, @level, @unread()) }
-
-pub Chunks is Iterator {
-  fn next(edit self) -> [u8]? {
-    claim if result is some(chunk) {
-      chunk.size > 0
-        and (old self).unread() == chunk + @unread()
-        and (old self).remaining() == [chunk] + @remaining()
-    } else {
-      (old self).unread() == [] and @unread() == []
-    }
-
-    start = @start
-    if start == @cursor { return none }
-
-    // Slices don't overlap, so only the last one has the cursor in it.
-    proof @pool.layout.read_slice(@place.number, @place.i)
-    end = start + @pool.schedule.sizes[@level]
-    if start <= @cursor < end {
-      @start = @cursor
-      return @pool.memory[start..@cursor]
-    }
-
-    proof @pool.layout.read_slice(@place.number, @place.i + 1)
-    @start = @pool.memory.load_le32(end - link_size)
-    @level = @pool.schedule.next(@level)
-    @place = proof_only(Place { ..@place, i: @place.i + 1 })
-    @pool.prefetch_slice(@start, @level)
-    @pool.memory[start..end - link_size]
-  }
+  @capacity - (number + 1) * @schedule.sizes[0]
 }
