@@ -1,5 +1,8 @@
 // Writes bytes into a stream's slices, and links new slices as they fill. The top of slices.stet
 // shows how a slice is laid out.
+//
+// An `append…` is a public call, which takes a Stream and checks it. A `put_…` is an inner one,
+// which takes the number of a stream that's been checked.
 
 part of slices
 
@@ -18,7 +21,6 @@ spec fn is_append(
     and if has_succeeded { after.batch() == wanted } else { identical(after, before) }
 }
 
-// These three are the appends, for a stream that's named by its number.
 internal inline fn Pool.put_byte(edit self, number: Int, byte: u8) fails Full {
   require 0 <= number < @cursors.size
 
@@ -46,8 +48,8 @@ internal inline fn Pool.put_bytes(edit self, number: Int, bytes: [u8]) fails Ful
 
   claim is_append(old self, self, number, bytes, succeeds)
 
-  if bytes.size > word_size { return @append_run(number, bytes) }
-  @append_word(number, bytes.load_le64_padded(), bytes.size)
+  if bytes.size > word_size { return @put_run(number, bytes) }
+  @put_word(number, bytes.load_le64_padded(), bytes.size)
 }
 
 internal inline fn Pool.put_varint(edit self, number: Int, n: u64) fails Full {
@@ -55,23 +57,23 @@ internal inline fn Pool.put_varint(edit self, number: Int, n: u64) fails Full {
 
   claim is_append(old self, self, number, leb128.encoding(n), succeeds)
 
-  if n >= varint.word_limit { return @append_varint_as_run(number, n) }
+  if n >= varint.word_limit { return @put_long_varint(number, n) }
   (word, size) = varint.to_word(n)
-  @append_word(number, word, size)
+  @put_word(number, word, size)
 }
 
-fn Pool.append_varint_as_run(edit self, number: Int, n: u64) fails Full {
+fn Pool.put_long_varint(edit self, number: Int, n: u64) fails Full {
   proved require @batch().has(number)
 
   claim is_append(old self, self, number, leb128.encoding(n), succeeds)
 
   (bytes, size) = varint.to_bytes(n)
-  @append_run(number, bytes[..size])
+  @put_run(number, bytes[..size])
 }
 
 // Appends the low `count` bytes of a word whose other bytes are zero. One load tests them all for
 // the marker, and one store writes them.
-inline fn Pool.append_word(edit self, number: Int, word: u64, count: Int) fails Full {
+inline fn Pool.put_word(edit self, number: Int, word: u64, count: Int) fails Full {
   proved require @batch().has(number)
   proved require has_only(word, count)
 
@@ -82,7 +84,7 @@ inline fn Pool.append_word(edit self, number: Int, word: u64, count: Int) fails 
   at = Int(@cursors[number])
   ahead = @memory.load_le64(at)
   proof words.masked(ahead, count)
-  if (ahead & low_bytes[count]) != 0 { return @append_split_word(number, word, count) }
+  if (ahead & low_bytes[count]) != 0 { return @put_split_word(number, word, count) }
 
   words.write(edit @memory, at, ahead, word, count)
   @cursors[number] = u32(at + count)
@@ -90,7 +92,7 @@ inline fn Pool.append_word(edit self, number: Int, word: u64, count: Int) fails 
 }
 
 // Appends a word that meets its slice's marker, with a store on each side of the link.
-fn Pool.append_split_word(edit self, number: Int, word: u64, count: Int) fails Full {
+fn Pool.put_split_word(edit self, number: Int, word: u64, count: Int) fails Full {
   proved require @batch().has(number)
   proved require has_only(word, count)
   proved require @cursors[number] + count > @layout.marker(number)
@@ -108,7 +110,7 @@ fn Pool.append_split_word(edit self, number: Int, word: u64, count: Int) fails F
   prove at + free == @layout.marker(number)
   level = level_after(@schedule, @memory[at + free])
   size = @schedule.sizes[level]
-  if size < link_size + word_size { return @append_run(number, word.le_bytes()[..count]) }
+  if size < link_size + word_size { return @put_run(number, word.le_bytes()[..count]) }
   if size > @room() { fail Full {} }
   @used += size
 
@@ -126,22 +128,25 @@ fn Pool.append_split_word(edit self, number: Int, word: u64, count: Int) fails F
   proof before.appends_join(number, bytes, free, count)
 }
 
-fn Pool.append_run(edit self, number: Int, bytes: [u8]) fails Full {
+// Appends any number of bytes, unless that would leave the pool less room than `room_to_leave`.
+fn Pool.put_run(edit self, number: Int, bytes: [u8], room_to_leave: Size = 0) fails Full {
   proved require @batch().has(number)
 
+  spec wanted = (old self).batch().appended(number, bytes)
+  claim fails == (wanted.used() + room_to_leave > @capacity)
+  claim if succeeds { @batch() == wanted }
   claim if fails { identical(self, old self) }
-  claim is_append(old self, self, number, bytes, succeeds)
 
   proof @layout.tail(number)
   proof @layout.cost_of_append(number, bytes)
   var at = Int(@cursors[number])
-  var count = count_zeros(@memory, at, bytes.size)
+  var count = count_zeros(@memory, at, bytes.size), needed = 0
   if count < bytes.size {
-    level = level_after(@schedule, @memory[at + count])
-    if @schedule.chain_size(level, bytes.size - count) > @room() { fail Full {} }
+    needed = @schedule.chain_size(level_after(@schedule, @memory[at + count]), bytes.size - count)
   }
 
-  spec wanted = @batch().appended(number, bytes)
+  if needed > @room() - room_to_leave { fail Full {} }
+
   spec before = @layout
   var rest = bytes
   while count < rest.size {
@@ -179,7 +184,7 @@ fn Pool.append_run(edit self, number: Int, bytes: [u8]) fails Full {
   proof before.batch.appends_join(number, bytes, bytes.size - rest.size, bytes.size)
 }
 
-// The varint and the last number have to fit together, so that's tested before either goes in.
+// The varint and the last number have to fit together, so the varint has to leave room.
 fn Pool.put_first_gap(edit self, number: Int, n: u64) fails Full {
   proved require @batch().has(number) and @batch().last_of(number) is none
 
@@ -189,10 +194,7 @@ fn Pool.put_first_gap(edit self, number: Int, n: u64) fails Full {
   claim if fails { identical(self, old self) }
 
   (bytes, size) = varint.to_bytes(n)
-  proof @layout.cost_of_append(number, bytes[..size])
-  if @room_to_append(number, size) > @room() - last_number_size { fail Full {} }
-
-  @append_run(number, bytes[..size])
+  @put_run(number, bytes[..size], room_to_leave: last_number_size)
   @set_last_number(number, n)
 }
 
@@ -211,19 +213,6 @@ internal inline fn Pool.set_last_number(edit self, number: Int, n: u64) {
   }
 
   @layout = proof_only(@layout.with_last_number(number, n))
-}
-
-// The total size of the new slices that a stream needs for `count` more bytes.
-fn Pool.room_to_append(self, number: Int, count: Size) -> Int {
-  proved require @batch().has(number)
-
-  claim result == @layout.room_needed(number, count)
-
-  proof @layout.tail(number)
-  at = Int(@cursors[number])
-  free = count_zeros(@memory, at, count)
-  if free == count { return 0 }
-  @schedule.chain_size(level_after(@schedule, @memory[at + free]), count - free)
 }
 
 // Counts the zeros from `start` on, but no more than `limit`.
