@@ -282,7 +282,7 @@ pub inline fn Pool.find(self, key: [u8]) -> Stream? {
 
 // Returns a stream's key without copying it, or none if `open` started the stream.
 pub fn Pool.key_of(self, stream: Stream) -> [u8]? {
-  require @has(stream), "the stream has been released, or is another pool's"
+  require @has(stream)
 
   claim result == @key(stream)
 
@@ -313,7 +313,8 @@ pub fn Pool.stream(self, number: Int) -> Stream {
   Stream { id: @first_id + number }
 }
 
-// Whether a stream is in this pool's current batch. Using one that isn't is a bug, and panics.
+// Whether a stream is in this pool's current batch. It isn't if it has been released, or is another
+// pool's. Each call that takes a stream requires this, so using such a stream panics at that call.
 pub fn Pool.has(self, stream: Stream) -> Bool { 0 <= stream.id - @first_id < @cursors.size }
 
 // Whatever a pool has been through, at most a billionth of the origins would make it take a stream.
@@ -332,7 +333,7 @@ pub spec fn Pool.has_released(self, stream: Stream) -> Bool {
 
 // Returns a stream's number, which can index a list of your own.
 pub inline fn Pool.number_of(self, stream: Stream) -> Int {
-  require @has(stream), "the stream has been released, or is another pool's"
+  require @has(stream)
 
   claim 0 <= result < @stream_count() and @stream(result) == stream
 
@@ -364,13 +365,13 @@ pub fn Pool.release(edit self) {
 // append is a wait for memory, so call this some 16 appends ahead, or for all of a record's streams
 // before you write it. A Writer does that for you, and does it better.
 pub inline fn Pool.prefetch(self, stream: Stream) {
-  require @has(stream), "the stream has been released, or is another pool's"
+  require @has(stream)
 
   @prefetch_tail(@number_of(stream))
 }
 
 pub inline fn Pool.append_byte(edit self, stream: Stream, byte: u8) fails Full {
-  require @has(stream), "the stream has been released, or is another pool's"
+  require @has(stream)
 
   spec wanted = (old self).with_bytes(stream, [byte])
   claim fails == not wanted.fits()
@@ -384,7 +385,7 @@ pub inline fn Pool.append_byte(edit self, stream: Stream, byte: u8) fails Full {
 
 // Appends all of the bytes, or fails and appends none.
 pub inline fn Pool.append(edit self, stream: Stream, bytes: [u8]) fails Full {
-  require @has(stream), "the stream has been released, or is another pool's"
+  require @has(stream)
 
   spec wanted = (old self).with_bytes(stream, bytes)
   claim fails == not wanted.fits()
@@ -398,7 +399,7 @@ pub inline fn Pool.append(edit self, stream: Stream, bytes: [u8]) fails Full {
 
 // Appends a number as a LEB128 varint of 1 to 10 bytes, which std's `leb128.read` decodes.
 pub inline fn Pool.append_varint(edit self, stream: Stream, n: u64) fails Full {
-  require @has(stream), "the stream has been released, or is another pool's"
+  require @has(stream)
 
   spec wanted = (old self).with_bytes(stream, leb128.encoding(n))
   claim fails == not wanted.fits()
@@ -412,7 +413,7 @@ pub inline fn Pool.append_varint(edit self, stream: Stream, n: u64) fails Full {
 
 // Returns the number that a stream was last given by `append_gap`, or none if it has had no gap.
 pub inline fn Pool.last_number(self, stream: Stream) -> u64? {
-  require @has(stream), "the stream has been released, or is another pool's"
+  require @has(stream)
 
   claim result == @batch().last_of(@number_of(stream))
 
@@ -422,7 +423,7 @@ pub inline fn Pool.last_number(self, stream: Stream) -> u64? {
 // Appends `n` less the stream's last number as a varint, and makes `n` the last. A stream's first
 // gap is from 0, and uses 8 more bytes of the capacity.
 pub inline fn Pool.append_gap(edit self, stream: Stream, n: u64) fails Full {
-  require @has(stream), "the stream has been released, or is another pool's"
+  require @has(stream)
   require n >= (@last_number(stream) else 0), "the number is less than the stream's last"
 
   spec wanted = (old self).batch().with_gap((old self).number_of(stream), n)
@@ -439,7 +440,7 @@ pub inline fn Pool.append_gap(edit self, stream: Stream, n: u64) fails Full {
 
 // Yields a stream's bytes in order, a slice at a time, without copying them. No chunk is empty.
 pub fn Pool.chunks(self, stream: Stream) -> Chunks {
-  require @has(stream), "the stream has been released, or is another pool's"
+  require @has(stream)
 
   claim result.unread() == @bytes(stream)
   claim result.remaining() == pieces(@batch().schedule, 0, @bytes(stream))
@@ -458,7 +459,7 @@ pub fn Pool.chunks(self, stream: Stream) -> Chunks {
 
 // Returns a copy of a stream's bytes.
 pub fn Pool.read(self, stream: Stream) -> List<u8> {
-  require @has(stream), "the stream has been released, or is another pool's"
+  require @has(stream)
 
   claim result == @bytes(stream)
   claim terminates

@@ -50,11 +50,11 @@ pub spec fn Writer.batch(self) -> Batch {
   @target.batch().with_steps(steps_of(@appends[..@count], @runs))
 }
 
-// Whether a stream is in its pool's current batch.
+// Whether a stream is in its pool's current batch. Each call that takes a stream requires this.
 pub fn Writer.has(self, stream: Stream) -> Bool { @target.has(stream) }
 
 pub inline fn Writer.number_of(self, stream: Stream) -> Int {
-  require @has(stream), "the stream has been released, or is another pool's"
+  require @has(stream)
 
   claim 0 <= result < @target.stream_count() and @target.stream(result) == stream
 
@@ -149,7 +149,7 @@ fn Writer.open_with_key(edit self, key: [u8]) -> Stream fails Full {
 }
 
 pub inline fn Writer.append_byte(edit self, stream: Stream, byte: u8) fails Full {
-  require @has(stream), "the stream has been released, or is another pool's"
+  require @has(stream)
 
   spec wanted = (old self).with_bytes(stream, [byte])
   claim fails == not wanted.fits()
@@ -167,7 +167,7 @@ pub inline fn Writer.append_byte(edit self, stream: Stream, byte: u8) fails Full
 }
 
 pub inline fn Writer.append_varint(edit self, stream: Stream, n: u64) fails Full {
-  require @has(stream), "the stream has been released, or is another pool's"
+  require @has(stream)
 
   spec wanted = (old self).with_bytes(stream, leb128.encoding(n))
   claim fails == not wanted.fits()
@@ -186,7 +186,7 @@ pub inline fn Writer.append_varint(edit self, stream: Stream, n: u64) fails Full
 
 // Last numbers are never queued, so the pool already has them all.
 pub inline fn Writer.last_number(self, stream: Stream) -> u64? {
-  require @has(stream), "the stream has been released, or is another pool's"
+  require @has(stream)
 
   claim result == @batch().last_of(@number_of(stream))
 
@@ -195,7 +195,7 @@ pub inline fn Writer.last_number(self, stream: Stream) -> u64? {
 
 // Only the varint waits in the queue. Its slot has room for a new last number too.
 pub inline fn Writer.append_gap(edit self, stream: Stream, n: u64) fails Full {
-  require @has(stream), "the stream has been released, or is another pool's"
+  require @has(stream)
   require n >= (@last_number(stream) else 0), "the number is less than the stream's last"
 
   spec wanted = (old self).batch().with_gap((old self).number_of(stream), n)
@@ -217,7 +217,7 @@ pub inline fn Writer.append_gap(edit self, stream: Stream, n: u64) fails Full {
 }
 
 pub inline fn Writer.append(edit self, stream: Stream, bytes: [u8]) fails Full {
-  require @has(stream), "the stream has been released, or is another pool's"
+  require @has(stream)
 
   spec wanted = (old self).with_bytes(stream, bytes)
   claim fails == not wanted.fits()
