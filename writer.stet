@@ -201,10 +201,7 @@ pub inline fn Writer.append_gap(edit self, stream: Stream, n: u64) fails Full {
   spec wanted = (old self).batch().with_gap((old self).number_of(stream), n)
   claim fails == not wanted.fits()
   claim @batch() == if succeeds { wanted } else { (old self).batch() }
-  claim if old @count < old @limit {
-    @count == old @count + 1 and @target.batch().streams == (old @target).batch().streams
-  }
-
+  claim is_gap_queued_if_room(old self, self)
   claim terminates
 
   if @count == @limit { return @directly((edit pool) => pool.append_gap(stream, n)) }
@@ -247,6 +244,14 @@ spec fn has_room_for_slots(batch: Batch, slots: Int) -> Bool {
 spec fn is_queued_if_room(before: Writer, after: Writer, slots: Int) -> Bool {
   slots > before.limit - before.count
     or (after.count == before.count + 1 and identical(after.target, before.target))
+}
+
+// A gap takes one slot likewise. But its last number goes to the pool at once, since the next gap
+// is measured from that, so it's only the pool's streams that aren't touched.
+spec fn is_gap_queued_if_room(before: Writer, after: Writer) -> Bool {
+  before.count == before.limit
+    or (after.count == before.count + 1
+      and after.target.batch().streams == before.target.batch().streams)
 }
 
 // If the room that's set aside for the free slots would hold a key, no queued append is made.
