@@ -279,9 +279,15 @@ inline fn Writer.push(edit self, stream: Stream, payload: Payload) {
 fn Writer.directly<T>(edit self, call: fn(edit Pool) -> T fails Full) -> T fails Full {
   @drain()
   answer = call(edit @target)
-  spare = max(@target.room() - @target.reserve, 0)
-  @limit = min(slots_within(@target.schedule, spare), slot_count)
+  @limit = min(slots_before_flush(@target), slot_count)
   answer
+}
+
+// Returns how many slots are sure to bring no request for a flush.
+fn slots_before_flush(pool: Pool) -> Size {
+  claim result == 0 or has_room_for_slots(pool.batch(), result)
+
+  slots_within(pool.schedule, max(pool.room() - pool.reserve, 0))
 }
 
 // Makes the queued appends, and leaves no slots, since the pool's room is about to change.
