@@ -74,9 +74,9 @@ pub fn store(edit memory: [u8], at: Int, key: [u8]) -> u32 {
 
 inline fn key_at(memory: [u8], start: Int) -> [u8] {
   proved require header_size <= start <= memory.size
-  proved require start + stored_size(memory, start) <= memory.size
+  proved require start + le32_at(memory, start - header_size) <= memory.size
 
-  claim result == memory[start..start + stored_size(memory, start)]
+  claim result == memory[start..start + le32_at(memory, start - header_size)]
 
   memory[start..start + memory.load_le32(start - header_size)]
 }
@@ -210,16 +210,9 @@ pub fn Keys.clear(edit self) {
   @plain = proof_only([])
 }
 
-// The size that's stored before the key at `start`.
-spec fn stored_size(memory: [u8], start: Int) -> Int {
-  require header_size <= start <= memory.size
-
-  le32_at(memory, start - header_size)
-}
-
 pub spec fn is_stored(memory: [u8], start: Int, key: [u8]) -> Bool {
   header_size <= start <= memory.size - key.size
-    and stored_size(memory, start) == key.size
+    and le32_at(memory, start - header_size) == key.size
     and memory[start..start + key.size] == key
 }
 
