@@ -128,24 +128,32 @@ fn Pool.put_split_word(edit self, number: Int, word: u64, count: Int) fails Full
   proof before.appends_join(number, bytes, free, count)
 }
 
-// Appends any number of bytes, unless that would leave the pool less room than `room_to_leave`.
-fn Pool.put_run(edit self, number: Int, bytes: [u8], room_to_leave: Size = 0) fails Full {
+fn Pool.put_run(edit self, number: Int, bytes: [u8]) fails Full {
   proved require @batch().has(number)
 
+  claim is_append(old self, self, number, bytes, succeeds)
+
+  @put_run_leaving(number, bytes, 0)
+}
+
+// Appends any number of bytes, unless the pool would then have less room than `spare`. It's inline
+// so that a plain run pays nothing for that.
+inline fn Pool.put_run_leaving(edit self, number: Int, bytes: [u8], spare: Size) fails Full {
+  proved require @batch().has(number) and spare <= @room()
+
   spec wanted = (old self).batch().appended(number, bytes)
-  claim fails == (wanted.used() + room_to_leave > @capacity)
+  claim fails == (wanted.used() + spare > @capacity)
   claim if succeeds { @batch() == wanted }
   claim if fails { identical(self, old self) }
 
   proof @layout.tail(number)
   proof @layout.cost_of_append(number, bytes)
   var at = Int(@cursors[number])
-  var count = count_zeros(@memory, at, bytes.size), needed = 0
+  var count = count_zeros(@memory, at, bytes.size)
   if count < bytes.size {
-    needed = @schedule.chain_size(level_after(@schedule, @memory[at + count]), bytes.size - count)
+    level = level_after(@schedule, @memory[at + count])
+    if @schedule.chain_size(level, bytes.size - count) > @room() - spare { fail Full {} }
   }
-
-  if needed > @room() - room_to_leave { fail Full {} }
 
   spec before = @layout
   var rest = bytes
@@ -193,8 +201,9 @@ fn Pool.put_first_gap(edit self, number: Int, n: u64) fails Full {
   claim if succeeds { @batch() == wanted }
   claim if fails { identical(self, old self) }
 
+  if last_number_size > @room() { fail Full {} }
   (bytes, size) = varint.to_bytes(n)
-  @put_run(number, bytes[..size], room_to_leave: last_number_size)
+  @put_run_leaving(number, bytes[..size], last_number_size)
   @set_last_number(number, n)
 }
 
