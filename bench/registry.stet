@@ -5,26 +5,26 @@
 //     registry [ADDRESSES [TERMS]] [direct]
 import random
 import slices { Pool, Stream, Writer }
-import xxh
 import ./addresses { Block, largest_address, letters }
+import ./output { Output }
 
 const pool_size = 128 << 20
 const block_size = 4096
-const output_size = 64 << 10
 
 data Term { stream: Stream? = none, last_address: Int = 0 }
 
 type Index {
   terms: List<Term>,
   address: Int = 0,
-  output: List<u8> = [],
-  hash: u64 = 0,  // Of all that's been read back, in place of a file.
-  bytes: Int = 0,
+  output: Output = Output.new(),
   batches: Int = 0,
   reading: Duration = 0s,
   releasing: Duration = 0s,
 }
 
+// This and `add_directly` have to stay alike, line for line, for their times to compare. They're
+// two because a Writer and a Pool are different types, and a choice between them at each append
+// would be timed too.
 fn Index.add_by_writer(edit self, edit writer: Writer, block: Block) {
   var start = 0
   for size in block.sizes {
@@ -63,14 +63,8 @@ fn Index.add_directly(edit self, edit pool: Pool, block: Block) {
 
 fn Index.flush(edit self, edit pool: Pool) {
   start = Clock.monotonic()
-  for number in 0..pool.stream_count() {
-    for chunk in pool.chunks(pool.stream(number)) {
-      @output.extend(chunk)
-      if @output.size >= output_size { @write_output() }
-    }
-  }
-
-  @write_output()
+  for number in 0..pool.stream_count() { @output.write_stream(pool, pool.stream(number)) }
+  @output.drain()
   read_at = Clock.monotonic()
   @reading += read_at - start
 
@@ -78,12 +72,6 @@ fn Index.flush(edit self, edit pool: Pool) {
   for edit term in @terms { term.stream = none }
   @batches += 1
   @releasing += Clock.monotonic() - read_at
-}
-
-fn Index.write_output(edit self) {
-  @hash = xxh.xxh64(@output, @hash)
-  @bytes += @output.size
-  @output.clear()
 }
 
 fn main() {
@@ -109,7 +97,8 @@ fn main() {
     total += Clock.monotonic() - start
   }
 
-  Console.print("{index.bytes} bytes in {index.batches} batches, with hash {index.hash.hex(16)}")
+  output = index.output
+  Console.print("{output.size} bytes in {index.batches} batches, with hash {output.hash.hex(16)}")
   (reading, releasing) = (index.reading.ms(), index.releasing.ms())
   appending = total.ms() - reading - releasing
   Log.line("{total.ms()} ms: {appending} to append, {reading} to read, {releasing} to release")

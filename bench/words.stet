@@ -1,15 +1,14 @@
 // Times the indexing of words in one pool of 64 MiB, through a Writer. Each address has 8 words,
-// picked by Zipf's law from a million, and each batch is read in its words' order. The pool keeps
-// the words as keys, or with `table` the caller keeps a Map of them. The caller keeps each word's
-// last address, or with `gaps` the pool keeps that too. Making the words up isn't timed.
+// picked by Zipf's law from a million, and each batch is read in its words' order. Making the words
+// up isn't timed. The mode is `keys` if you leave it out.
 //
-//     words [ADDRESSES] [table | gaps]
+//     words [ADDRESSES] [keys | table | gaps]
 import leb128
 import random
 import slices { Pool, RecordSize, Stream, Writer }
 import splitmix
-import xxh
 import ./addresses { pick_term }
+import ./output { Output }
 
 const pool_size = 64 << 20
 const word_count = 1_000_000
@@ -17,7 +16,6 @@ const words_in_address = 8
 const min_letters = 4
 const max_letters = 14
 const block_size = 4096
-const output_size = 64 << 10
 
 // A word has a varint and a byte.
 const largest_address = RecordSize {
@@ -38,31 +36,20 @@ fn add_word(edit text: Text, term: Int) {
   }
 }
 
-// Stands for a file, and keeps only a hash of what's written.
-type Output { waiting: List<u8> = [], hash: u64 = 0 }
-
-fn Output.write(edit self, word: [u8], pool: Pool, stream: Stream) {
-  @waiting.extend(word)
-  for chunk in pool.chunks(stream) {
-    @waiting.extend(chunk)
-    if @waiting.size >= output_size { @drain() }
-  }
-}
-
-fn Output.drain(edit self) {
-  @hash = xxh.xxh64(@waiting, @hash)
-  @waiting.clear()
-}
+// Who keeps the words, and each word's last address.
+type Mode =
+  | table  // The caller keeps both, in a Map.
+  | gaps   // The pool keeps both.
+  | keys   // The pool keeps the words, and the caller has a list of last addresses.
 
 data Term { stream: Stream, last_address: Int = 0 }
 
 type Index {
-  has_table: Bool,
-  has_gaps: Bool,
-  table: Map<Text, Term> = Map(),
-  last_addresses: List<Int> = [],  // By stream number, if there's no table and no gaps.
+  mode: Mode,
+  table: Map<Text, Term> = Map(),  // For the mode `table`.
+  last_addresses: List<Int> = [],  // For the mode `keys`, by stream number.
   address: Int = 0,
-  output: Output = Output {},
+  output: Output = Output.new(),
   batches: Int = 0,
   flushing: Duration = 0s,
 }
@@ -97,20 +84,25 @@ fn Index.add_by_table(edit self, edit writer: Writer, words: [Str]) {
 
 fn Index.flush(edit self, edit pool: Pool) {
   start = Clock.monotonic()
-  if @has_table {
-    var order = List.filled_by(@table.size, i => u32(i))
-    order.sort_by(i => @table.key_at(i))
-    for i in order {
-      @output.write(@table.key_at(i), pool, @table.value_at(i).stream)
-    }
+  match @mode {
+    :table => {
+      var order = List.filled_by(@table.size, i => u32(i))
+      order.sort_by(i => @table.key_at(i))
+      for i in order {
+        @output.write_word(@table.key_at(i))
+        @output.write_stream(pool, @table.value_at(i).stream)
+      }
 
-    @table.clear()
-  } else {
-    for stream in pool.streams_by_key() {
-      @output.write(pool.key_of(stream) else panic("a listed stream has a key"), pool, stream)
+      @table.clear()
     }
+    :gaps | :keys => {
+      for stream in pool.streams_by_key() {
+        @output.write_word(pool.key_of(stream) else panic("a listed stream has a key"))
+        @output.write_stream(pool, stream)
+      }
 
-    @last_addresses.clear()
+      @last_addresses.clear()
+    }
   }
 
   @output.drain()
@@ -121,14 +113,11 @@ fn Index.flush(edit self, edit pool: Pool) {
 
 fn main() {
   address_count = Env.args().filter_map(arg => arg.to_int()).first() else 5_000_000
+  mode = Mode.all.first_where(named => Env.args().any(arg => arg == named.name)) else :keys
 
   var start = Clock.monotonic()
   var writer = Writer.new(Pool.new(pool_size, largest_address))
-  var index = Index {
-    has_table: Env.args().any(arg => arg == "table"),
-    has_gaps: Env.args().any(arg => arg == "gaps"),
-  }
-
+  var index = Index { mode }
   var total = Clock.monotonic() - start, rng = random.new(1)
   while index.address < address_count {
     var text = ""
@@ -141,12 +130,10 @@ fn main() {
     start = Clock.monotonic()
     for address in words.chunks(words_in_address) {
       if writer.needs_flush() { index.flush(edit writer.pool()) }
-      if index.has_table {
-        index.add_by_table(edit writer, address)
-      } else if index.has_gaps {
-        index.add_by_gaps(edit writer, address)
-      } else {
-        index.add_by_keys(edit writer, address)
+      match index.mode {
+        :table => index.add_by_table(edit writer, address)
+        :gaps => index.add_by_gaps(edit writer, address)
+        :keys => index.add_by_keys(edit writer, address)
       }
 
       index.address += 1
