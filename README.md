@@ -189,7 +189,7 @@ random, which can change its speed and no result. It isn't a cryptographic hash.
 Reading is quickest in the order that the streams were opened, since every 128th one prefetches
 those that follow. That takes a few microseconds each time it's read.
 
-bench/main.stet compares direct calls with a `List<u8>` for each of a million streams. With
+bench/pool_vs_lists.stet compares direct calls with a `List<u8>` for each of a million streams. With
 `prefetch`, appends take about as long as a List's, and without it up to twice as long. The 61 MB
 of varints take 83 MB in the pool and 114 MB in Lists, and about twice as long to read back.
 

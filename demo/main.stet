@@ -1,5 +1,8 @@
 // Indexes a few addresses. Each word has a stream of the numbers of the addresses that it's in.
-// The pool is far smaller than a real one, so that you can see it flush.
+//
+// It shows the least that a program needs: a pool that's called directly, with no keys or gaps. So
+// it keeps its own table of words, which also lists them in the order that they came. README.md's
+// example leaves that job to the pool.
 import leb128
 import slices { Pool, RecordSize, Stream }
 
@@ -13,6 +16,10 @@ const addresses: List<Text> = [
 ]
 
 const max_words = 4
+
+// This is far smaller than a real pool, so that you can see it flush. The reserve takes 180 bytes,
+// and each word here takes 12, so the other 82 hold six words and the seventh brings a flush.
+const capacity = 262
 
 fn add_address(edit pool: Pool, edit postings: Map<Text, Stream>, number: u64, address: Str) {
   for word in address.words() {
@@ -38,7 +45,7 @@ fn decode(bytes: [u8]) -> List<u64> {
 
 fn main() {
   largest_address = RecordSize { streams: max_words, bytes: max_words * leb128.max_size }
-  var pool = Pool.new(262, largest_address, [8, 16]), postings = Map<Text, Stream>()
+  var pool = Pool.new(capacity, largest_address, [8, 16]), postings = Map<Text, Stream>()
   for number, address in addresses {
     if pool.needs_flush() { write_batch(edit pool, edit postings) }
     add_address(edit pool, edit postings, u64(number), address)

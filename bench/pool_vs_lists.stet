@@ -83,8 +83,8 @@ fn report(name: Str, times: Times) {
   )
 }
 
-// A number of 1 to 3 bytes, like the gap between two postings.
-fn gap(turn: Int) -> u64 { (u64(turn) *% 0x9e37_79b9_7f4a_7c15) >> (44 + turn % 16) }
+// A number whose varint has 1 to 3 bytes, as most in a posting list do.
+fn short_number(turn: Int) -> u64 { (u64(turn) *% 0x9e37_79b9_7f4a_7c15) >> (44 + turn % 16) }
 
 // From 1 to 24 bytes.
 fn run(turn: Int) -> [u8] { "12 Mill Lane, Ashby 4711".bytes[..1 + turn % 24] }
@@ -112,8 +112,8 @@ fn main() {
   compare(
     "varints",
     picks,
-    (edit pool, stream, turn) => pool.append_varint(stream, gap(turn)),
-    (edit list, turn) => leb128.put(edit list, gap(turn)),
+    (edit pool, stream, turn) => pool.append_varint(stream, short_number(turn)),
+    (edit list, turn) => leb128.put(edit list, short_number(turn)),
   )
 
   compare(
