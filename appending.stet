@@ -139,7 +139,7 @@ fn Pool.put_run(edit self, number: Int, bytes: [u8]) fails Full {
 // Appends any number of bytes, unless the pool would then have less room than `spare`. It's inline
 // so that a plain run pays nothing for that.
 inline fn Pool.put_run_leaving(edit self, number: Int, bytes: [u8], spare: Size) fails Full {
-  proved require @batch().has(number) and spare <= @room()
+  proved require @batch().has(number) and @used + spare <= @capacity
 
   spec wanted = (old self).batch().appended(number, bytes)
   claim fails == (wanted.used() + spare > @capacity)

@@ -91,6 +91,8 @@ fn room_for_slot(schedule: Schedule) -> Int {
 // What the claims take a slot's room to be. It's apart from `room_for_slot`, so that a slip in one
 // doesn't change the other.
 pub spec fn slot_charge(schedule: Schedule) -> Int {
+  opaque
+
   claim result >= cursor_size + schedule.sizes[0]
 
   bound_for(schedule, RecordSize { streams: 1, bytes: slot_size }, 0) + last_number_size

@@ -9,7 +9,8 @@
 import leb128
 import ./batch { Batch, Step }
 import ./room {
-  last_number_size, reserve_for, slot_charge, slot_size, slots_for_new_key, slots_within,
+  last_number_size, reserve_for, room_for_new_key, slot_charge, slot_size, slots_for_new_key,
+  slots_within,
 }
 import ./room_proofs
 import ./slices { Found, Full, Pool, Stream }
@@ -38,6 +39,7 @@ pub unique type Writer {
   claim are_queued(@appends[..@count], @target.stream_count(), @limit)
   claim @batch().streams.size == @target.stream_count() and @batch().keys == @target.batch().keys
   claim @batch().last_numbers == @target.batch().last_numbers
+  claim if @count == 0 { @batch() == @target.batch() }
 
   // There's room for what's queued, and for whatever takes each free slot, without a flush.
   claim @limit == 0 or has_room_for_slots(@batch(), @limit - @count)
@@ -141,6 +143,7 @@ fn Writer.open_with_key(edit self, key: [u8]) -> Stream fails Full {
   claim @target.origin == (old @target).origin
 
   slots = slots_for_new_key(@target.schedule, key)
+  proof @has_room_for_key(key, slots)
   if slots > @limit - @count { return @directly((edit pool) => pool.open_with_key(key)) }
 
   proof @target.batch().open_first(:ask(key), steps_of(@appends[..@count], @runs))
@@ -362,9 +365,30 @@ proof fn Writer.has_room(self, stream: Stream, bytes: [u8], slots: Int) {
   require @has(stream), 0 < slots <= @limit - @count, bytes.size <= slots * slot_size
 
   spec after = @with_bytes(stream, bytes)
-  claim has_room_for_slots(after, @limit - @count - slots)
-  claim after.used() + last_number_size <= @batch().used() + slots * slot_charge(after.schedule)
+  spec left = @limit - @count - slots
+  claim has_room_for_slots(after, left)
+  claim every n: u64 {
+    has_room_for_slots(after.with_last_number(@number_of(stream), n), left)
+  }
 
   length = @batch().length(@target.number_of(stream))
   room_proofs.bound_on_append(@batch().schedule, length, bytes.size, slots)
+}
+
+// A new key that takes this many slots leaves room for the others. If it needs more than are free,
+// the room that's set aside for those wouldn't hold it. A long search can do without this, but a
+// program that imports the package proves a Writer again with a shorter one.
+proof fn Writer.has_room_for_key(self, key: [u8], slots: Int) {
+  spec charge = slot_charge(@target.schedule)
+
+  require not @batch().has_key(key), slots > 0
+  require (slots - 1) * charge < room_for_new_key(@target.schedule, key) <= slots * charge
+
+  spec after = @batch().asked(key)
+  spec free = @limit - @count
+  claim if slots <= free {
+    has_room_for_slots(after, free - slots) and after.fits()
+  } else {
+    after.used() - @batch().used() > free * charge
+  }
 }
