@@ -9,8 +9,7 @@
 import leb128
 import ./batch { Batch, Step }
 import ./room {
-  last_number_size, reserve_for, room_for_new_key, slot_charge, slot_size, slots_for_new_key,
-  slots_within,
+  reserve_for, room_for_new_key, slot_charge, slot_size, slots_for_new_key, slots_within,
 }
 import ./room_proofs
 import ./slices { Found, Full, Pool, Stream }
